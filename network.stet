@@ -1,0 +1,48 @@
+// The graph, before any labels are put on it.
+
+part of wholinks
+
+pub type Direction = directed | undirected
+
+// Nodes are numbered from 0. Edges are kept as they were given, including loops and repeats.
+pub type Graph {
+  pub readonly direction: Direction,
+  pub readonly node_count: Size,
+  pub readonly edges: List<(Int, Int)>,
+}
+  claim every edge in @edges { 0 <= edge.0 < @node_count and 0 <= edge.1 < @node_count }
+
+// Makes a graph from `(source, target)` pairs. Give an undirected edge once, in either order.
+pub fn Graph.new(direction: Direction, node_count: Size, edges: [(Int, Int)]) -> Graph
+    fails Problem {
+  claim succeeds == every edge in edges { 0 <= edge.0 < node_count and 0 <= edge.1 < node_count }
+  claim if succeeds {
+    result.direction == direction and result.node_count == node_count and result.edges == edges
+  }
+
+  for at, (source, target) in edges {
+    if not (0 <= source < node_count) { fail Problem.node_out_of_range(at, source) }
+    if not (0 <= target < node_count) { fail Problem.node_out_of_range(at, target) }
+  }
+
+  Graph { direction, node_count, edges }
+}
+
+// Makes a graph whose edges refer to nodes by name. A node's number is its position in `names`.
+pub fn Graph.from_names(direction: Direction, names: [Text], edges: [(Text, Text)]) -> Graph
+    fails Problem {
+  var nodes = Map<Text, Int>()
+  for node, name in names {
+    if nodes.has(name) { fail Problem.repeated_name(name) }
+    nodes[name] = node
+  }
+
+  var numbered = List<(Int, Int)>()
+  for at, (source, target) in edges {
+    from = nodes.get(source) else fail Problem.unknown_name(at, source)
+    to = nodes.get(target) else fail Problem.unknown_name(at, target)
+    numbered.push((from, to))
+  }
+
+  Graph.new(direction, names.size, numbered)
+}
