@@ -3,10 +3,17 @@
 
 pub module
 
-part network
+import unicode
+
+part network, categories, mixing
 
 // Why some input was refused. Edges and nodes are numbered from 0, in the order they were given.
-pub type Problem = node_out_of_range(Int, Int) | unknown_name(Int, Text) | repeated_name(Text)
+pub type Problem =
+  | node_out_of_range(edge: Int, node: Int)
+  | unknown_name(edge: Int, name: Text)
+  | repeated_name(Text)
+  | wrong_label_count(nodes: Int, labels: Int)
+  | unknown_category(Text)
 
 Problem is Shown {
   fn text(self) -> Text {
@@ -14,6 +21,8 @@ Problem is Shown {
       :node_out_of_range(edge, node) => "edge {edge} uses node {node}, which isn't in the graph"
       :unknown_name(edge, name) => "edge {edge} uses the name \"{name}\", which no node has"
       :repeated_name(name) => "two nodes are named \"{name}\""
+      :wrong_label_count(nodes, labels) => "the graph has {nodes} nodes, but got {labels} labels"
+      :unknown_category(name) => "no node has the category \"{name}\""
     }
   }
 }

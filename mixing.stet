@@ -1,0 +1,130 @@
+// The table of links between kinds.
+
+part of wholinks
+
+// The kinds at an edge's two ends, with none for an unlabeled end.
+type Cell = (Int?, Int?)
+
+// Counts the edges between each pair of categories. Only the cells that have edges take up room.
+pub type Mixing {
+  pub readonly direction: Direction,
+  pub readonly categories: List<Text>,
+  // The number of edges that have a category at both ends.
+  pub readonly labeled_edges: Int,
+  // The number of edges that have an unlabeled node at one end or both.
+  pub readonly unlabeled_edges: Int,
+  counts: Map<Cell, Int>,
+}
+
+// One cell of the table. An unlabeled end is none.
+pub data Link { source: Text?, target: Text?, edges: Int }
+
+// An undirected edge gets the same cell whichever way round it was given.
+fn cell_of(direction: Direction, source: Int?, target: Int?) -> Cell {
+  if direction is :undirected and comes_before(target, source) {
+    (target, source)
+  } else {
+    (source, target)
+  }
+}
+
+// The table's order, in which unlabeled comes last.
+fn comes_before(a: Int?, b: Int?) -> Bool {
+  a is some(first) and (b is not some(second) or first < second)
+}
+
+// Counts every edge once, including each loop and each repeat.
+pub fn Categorized.mixing(self) -> Mixing {
+  // Every edge is counted once, in its own cell.
+  claim result.counts.values().sum() == @graph.edges.size
+  claim every from: Int?, to: Int? {
+    result.count_kinds(from, to) == @graph.edges.count(edge => @joins(edge, from, to))
+  }
+
+  claim result.labeled_edges == @graph.edges.count(edge => @is_labeled(edge))
+  claim result.labeled_edges + result.unlabeled_edges == @graph.edges.size
+  claim result.categories == @categories
+
+  var counts = Map<Cell, Int>(), labeled_edges = 0, unlabeled_edges = 0
+  for (source, target) in @graph.edges {
+    counts.get_or_insert(cell_of(@graph.direction, @kinds[source], @kinds[target]), 0) += 1
+    if @kinds[source] is not none and @kinds[target] is not none {
+      labeled_edges += 1
+    } else {
+      unlabeled_edges += 1
+    }
+  }
+
+  Mixing {
+    direction: @graph.direction,
+    categories: @categories,
+    labeled_edges,
+    unlabeled_edges,
+    counts,
+  }
+}
+
+// Returns the number of edges from one category to another, where none stands for unlabeled nodes.
+// In an undirected graph, either order gives the edges between the two. A name that no node has is
+// refused, since a misspelled one would otherwise look like a category with no links.
+pub fn Mixing.count(self, source: Text?, target: Text?) -> Int fails Problem {
+  @count_kinds(@kind_of(source), @kind_of(target))
+}
+
+fn Mixing.kind_of(self, label: Text?) -> Int? fails Problem {
+  name = try label
+  @categories.find(name) else fail :unknown_category(name)
+}
+
+fn Mixing.count_kinds(self, source: Int?, target: Int?) -> Int {
+  @counts.get(cell_of(@direction, source, target)) else 0
+}
+
+// Lists the cells that have edges, row by row. Every edge is in exactly one of them.
+pub fn Mixing.links(self) -> List<Link> {
+  last = @categories.size
+  @counts.entry_list()
+    .sorted_by(entry => (entry.key.0 else last, entry.key.1 else last))
+    .map(entry => Link {
+      source: entry.key.0.map(kind => @categories[kind]),
+      target: entry.key.1.map(kind => @categories[kind]),
+      edges: entry.value,
+    })
+}
+
+// Prints sources as rows and targets as columns. An undirected table is left blank below its
+// diagonal, so that the printed numbers add up to the number of edges.
+pub Mixing is Shown {
+  fn text(self) -> Text {
+    var kinds = List.filled_by(@categories.size, kind => some(kind)), names = copy @categories
+    if @unlabeled_edges > 0 {
+      kinds.push(none)
+      names.push("(unlabeled)")
+    }
+
+    var rows: List<List<Text>> = [[""] + names]
+    for row, source in kinds {
+      rows.push(
+        [names[row]] + kinds.map(target => {
+          is_mirrored = @direction is :undirected and comes_before(target, source)
+          if is_mirrored { "" } else { "{@count_kinds(source, target)}" }
+        })
+      )
+    }
+
+    unicode.format_table(rows, [unicode.Align.left] + List.filled(kinds.size, unicode.Align.right))
+  }
+}
+
+// The claims above are written in terms of these definitions.
+
+spec fn Categorized.joins(self, edge: (Int, Int), from: Int?, to: Int?) -> Bool {
+  (@kinds.get(edge.0) == some(from) and @kinds.get(edge.1) == some(to))
+    or (@graph.direction is :undirected
+      and @kinds.get(edge.0) == some(to)
+      and @kinds.get(edge.1) == some(from))
+}
+
+spec fn Categorized.is_labeled(self, edge: (Int, Int)) -> Bool {
+  @kinds.get(edge.0) is some(some(_)) and @kinds.get(edge.1) is some(some(_))
+}
