@@ -46,3 +46,31 @@ pub fn Graph.from_names(direction: Direction, names: [Text], edges: [(Text, Text
 
   Graph.new(direction, names.size, numbered)
 }
+
+// Returns the labels at the source and target of each edge that has both. An undirected edge gives
+// a pair each way round, so that a score doesn't depend on which end was given first.
+fn Graph.labeled_ends<T: Plain + Equal>(self, labels: [T?]) -> List<(T, T)> {
+  require labels.size == @node_count
+  claim every edge in @edges {
+    if labels[edge.0] is some(from) and labels[edge.1] is some(to) {
+      result.has((from, to)) and (@direction is :directed or result.has((to, from)))
+    }
+  }
+
+  claim every pair in result {
+    any edge in @edges {
+      (labels[edge.0] == pair.0 and labels[edge.1] == pair.1)
+        or (@direction is :undirected and labels[edge.0] == pair.1 and labels[edge.1] == pair.0)
+    }
+  }
+
+  var ends = List<(T, T)>()
+  for (source, target) in @edges {
+    from = labels[source] else continue
+    to = labels[target] else continue
+    ends.push((from, to))
+    if @direction is :undirected { ends.push((to, from)) }
+  }
+
+  ends
+}

@@ -5,7 +5,7 @@ pub module
 
 import unicode
 
-part network, categories, mixing
+part network, categories, mixing, assortativity
 
 // Why some input was refused. Edges and nodes are numbered from 0, in the order they were given.
 pub type Problem =

@@ -1,0 +1,51 @@
+// How strongly nodes prefer partners of their own category.
+
+part of wholinks
+
+// Returns Newman's assortativity coefficient. It's 1 if every edge stays within a category, 0 if as
+// many do as chance would give, and negative if fewer do. Edges with an unlabeled end are left out.
+// It's none, for undefined, if the ends of the other edges all have one category, or there are
+// none.
+pub fn Categorized.assortativity(self) -> F64? {
+  claim (result is none) == every a in @graph.edges {
+    every b in @graph.edges {
+      if @is_labeled(a) and @is_labeled(b) { @kinds[a.0] == @kinds[b.1] }
+    }
+  }
+
+  category_score(@graph.labeled_ends(@kinds), @categories.size)
+}
+
+// Compares the share of edges that cross between kinds with the share that would if each source
+// were paired with each target. The counts are exact, so rounding can't pass for variation.
+fn category_score(ends: [(Int, Int)], kind_count: Size) -> F64? {
+  require every pair in ends { 0 <= pair.0 < kind_count and 0 <= pair.1 < kind_count }
+  claim (result is none) == every a in ends {
+    every b in ends { a.0 == b.1 }
+  }
+
+  var targets = List.filled(kind_count, 0)
+  for at, (_, target) in ends {
+    invariant every kind in 0..kind_count {
+      targets[kind] == ends[..at].count(pair => pair.1 == kind)
+    }
+
+    targets[target] += 1
+  }
+
+  var crossing_by_chance: i128 = 0
+  for at, (source, _) in ends {
+    invariant crossing_by_chance >= 0
+    invariant (crossing_by_chance == 0) == every a in ends[..at] {
+      every b in ends { a.0 == b.1 }
+    }
+
+    prove (targets[source] == ends.size) == every b in ends { source == b.1 }
+    crossing_by_chance += ends.size - targets[source]
+  }
+
+  if crossing_by_chance == 0 { return none }
+
+  crossing = i128(ends.count(pair => pair.0 != pair.1)) * ends.size
+  F64(crossing_by_chance - crossing) / F64(crossing_by_chance)
+}
