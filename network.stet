@@ -49,18 +49,21 @@ pub fn Graph.from_names(direction: Direction, names: [Text], edges: [(Text, Text
 
 // Returns the labels at the source and target of each edge that has both. An undirected edge gives
 // a pair each way round, so that a score doesn't depend on which end was given first.
-fn Graph.labeled_ends<T: Plain + Equal>(self, labels: [T?]) -> List<(T, T)> {
+fn Graph.labeled_ends<T: Plain>(self, labels: [T?]) -> List<(T, T)> {
   require labels.size == @node_count
   claim every edge in @edges {
     if labels[edge.0] is some(from) and labels[edge.1] is some(to) {
-      result.has((from, to)) and (@direction is :directed or result.has((to, from)))
+      (any pair in result { identical(pair, (from, to)) })
+        and (@direction is :directed or any pair in result { identical(pair, (to, from)) })
     }
   }
 
   claim every pair in result {
     any edge in @edges {
-      (labels[edge.0] == pair.0 and labels[edge.1] == pair.1)
-        or (@direction is :undirected and labels[edge.0] == pair.1 and labels[edge.1] == pair.0)
+      labels[edge.0] is some(from)
+        and labels[edge.1] is some(to)
+        and (identical(pair, (from, to))
+          or (@direction is :undirected and identical(pair, (to, from))))
     }
   }
 

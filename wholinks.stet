@@ -3,9 +3,10 @@
 
 pub module
 
+import math
 import unicode
 
-part network, categories, mixing, assortativity
+part network, categories, mixing, assortativity, numbers
 
 // Why some input was refused. Edges and nodes are numbered from 0, in the order they were given.
 pub type Problem =
@@ -13,6 +14,7 @@ pub type Problem =
   | unknown_name(edge: Int, name: Text)
   | repeated_name(Text)
   | wrong_label_count(nodes: Int, labels: Int)
+  | not_finite(node: Int)
   | unknown_category(Text)
 
 Problem is Shown {
@@ -22,6 +24,7 @@ Problem is Shown {
       :unknown_name(edge, name) => "edge {edge} uses the name \"{name}\", which no node has"
       :repeated_name(name) => "two nodes are named \"{name}\""
       :wrong_label_count(nodes, labels) => "the graph has {nodes} nodes, but got {labels} labels"
+      :not_finite(node) => "node {node} has a number that isn't finite"
       :unknown_category(name) => "no node has the category \"{name}\""
     }
   }

@@ -1,0 +1,90 @@
+// A graph with a number on each node that has one, such as a body mass or a budget.
+
+part of wholinks
+
+pub type Measured { pub readonly graph: Graph, pub readonly values: List<F64?> }
+  claim @values.size == @graph.node_count
+  claim every value in @values {
+    if value is some(x) { x.is_finite() }
+  }
+
+// Takes one number for each node, with none for an unlabeled one. NaN and the infinities are
+// refused, since one of them would spoil the whole score.
+pub fn Measured.new(take graph: Graph, values: [F64?]) -> Measured fails Problem {
+  claim if succeeds {
+    identical(result.graph, old graph) and identical(result.values, values)
+  }
+
+  if values.size != graph.node_count { fail :wrong_label_count(graph.node_count, values.size) }
+  if values.find_where(value => value is some(x) and not x.is_finite()) is some(node) {
+    fail :not_finite(node)
+  }
+
+  Measured { graph, values }
+}
+
+// Sorts the nodes into the categories that `category_of` gives their numbers, as for a table of
+// links or for brokerage. Unlabeled nodes stay unlabeled.
+pub fn Measured.grouped(self, category_of: fn(F64) -> Text) -> Categorized {
+  Categorized.new(@graph, @values.map(value => value.map(x => category_of(x)))) catch _ {
+    panic("there's a value for each node")
+  }
+}
+
+// Returns Pearson's correlation between the numbers at the two ends of an edge, from -1 to 1. Edges
+// with an unlabeled end are left out. It's none, for undefined, if the sources of the other edges
+// all have one number, or their targets do, or there are none. Each end of an undirected edge is
+// both a source and a target.
+pub fn Measured.assortativity(self) -> F64? {
+  claim (result is none) == @lacks_variation()
+
+  correlation(@graph.labeled_ends(@values))
+}
+
+fn correlation(ends: [(F64, F64)]) -> F64? {
+  // The numbers themselves are compared, since a computed variance can miss 0 by a rounding error.
+  first = try ends.first()
+  if ends.all(pair => pair.0 == first.0) or ends.all(pair => pair.1 == first.1) { return none }
+
+  xs = deviations(ends.map(pair => pair.0))
+  ys = deviations(ends.map(pair => pair.1))
+  score = math.exact_dot(xs, ys) / (math.exact_dot(xs, xs) * math.exact_dot(ys, ys)).sqrt()
+
+  // Rounding can take a perfect correlation just past 1.
+  score.clamp(-1.0, 1.0)
+}
+
+// Returns each number's distance from the mean, in a unit that's a power of two near the largest of
+// them. A correlation is the same in any unit, and in this one no sum overflows or vanishes.
+fn deviations(take xs: List<F64>) -> List<F64> {
+  require not xs.is_empty()
+
+  var largest = 0.0
+  for x in xs { largest = max(largest, x.abs()) }
+  (_, exponent) = largest.frexp()
+
+  // Subtracting one of the numbers first keeps their differences, even those in the last digit,
+  // which the mean's own rounding would swamp.
+  origin = xs[0].ldexp(-exponent)
+  for edit x in xs { x = x.ldexp(-exponent) - origin }
+
+  mean = math.exact_sum(xs) / F64(xs.size)
+  for edit x in xs { x -= mean }
+  xs
+}
+
+// What "no variation" means, in terms of the edges as they were given.
+spec fn Measured.lacks_variation(self) -> Bool {
+  edges = @graph.edges.filter(edge => @values[edge.0] is not none and @values[edge.1] is not none)
+  match @graph.direction {
+    :directed => (every a in edges {
+      every b in edges { @values[a.0] == @values[b.0] }
+    })
+      or (every a in edges {
+        every b in edges { @values[a.1] == @values[b.1] }
+      })
+    :undirected => every a in edges {
+      every b in edges { @values[a.0] == @values[b.1] }
+    }
+  }
+}
