@@ -9,8 +9,23 @@ pub type Graph {
   pub readonly direction: Direction,
   pub readonly node_count: Size,
   pub readonly edges: List<(Int, Int)>,
+  // For each node, the other nodes that it links to and that link to it, sorted and without
+  // repeats.
+  successors: List<List<Int>>,
+  predecessors: List<List<Int>>,
 }
   claim every edge in @edges { 0 <= edge.0 < @node_count and 0 <= edge.1 < @node_count }
+  claim @successors.size == @node_count and @predecessors.size == @node_count
+  claim every node in 0..@node_count {
+    is_rising(@successors[node]) and is_rising(@predecessors[node])
+  }
+  claim every node in 0..@node_count {
+    every other: Int {
+      @successors[node].has(other) == (other != node and has_edge(@direction, @edges, node, other))
+        and @predecessors[node].has(other)
+          == (other != node and has_edge(@direction, @edges, other, node))
+    }
+  }
 
 // Makes a graph from `(source, target)` pairs. Give an undirected edge once, in either order.
 pub fn Graph.new(direction: Direction, node_count: Size, edges: [(Int, Int)]) -> Graph
@@ -25,7 +40,58 @@ pub fn Graph.new(direction: Direction, node_count: Size, edges: [(Int, Int)]) ->
     if not (0 <= target < node_count) { fail Problem.node_out_of_range(at, target) }
   }
 
-  Graph { direction, node_count, edges }
+  Graph {
+    direction,
+    node_count,
+    edges,
+    successors: neighbors(node_count, edges, true, direction is :undirected),
+    predecessors: neighbors(node_count, edges, direction is :undirected, true),
+  }
+}
+
+// Lists the other nodes that each node reaches in one step, along an edge or against it.
+fn neighbors(node_count: Size, edges: [(Int, Int)], along: Bool, against: Bool) -> List<List<Int>> {
+  require every edge in edges { 0 <= edge.0 < node_count and 0 <= edge.1 < node_count }
+  claim result.size == node_count
+  claim every node in 0..node_count { is_rising(result[node]) }
+  claim every node in 0..node_count {
+    every other: Int {
+      result[node].has(other) == is_step(edges, along, against, node, other)
+    }
+  }
+
+  var lists = List.filled(node_count, List<Int>())
+  for at, (source, target) in edges {
+    invariant lists.size == node_count
+    invariant every node in 0..node_count {
+      every other: Int {
+        lists[node].has(other) == is_step(edges[..at], along, against, node, other)
+      }
+    }
+
+    if source == target { continue }
+    if along { lists[source].push(target) }
+    if against { lists[target].push(source) }
+  }
+
+  lists.map(list => sorted_set(list))
+}
+
+fn sorted_set(take nodes: List<Int>) -> List<Int> {
+  claim is_rising(result)
+  claim every node: Int { result.has(node) == (old nodes).has(node) }
+
+  nodes.sort()
+  nodes.dedup()
+  nodes
+}
+
+// Says whether a sorted list has a node, by binary search.
+fn is_listed(nodes: [Int], node: Int) -> Bool {
+  proved require is_rising(nodes)
+  claim result == nodes.has(node)
+
+  nodes.get(nodes.partition_point(other => other < node)) == node
 }
 
 // Makes a graph whose edges refer to nodes by name. A node's number is its position in `names`.
@@ -76,4 +142,19 @@ fn Graph.labeled_ends<T: Plain>(self, labels: [T?]) -> List<(T, T)> {
   }
 
   ends
+}
+
+// Whether the edges, as they were given, lead directly from one node to another.
+spec fn has_edge(direction: Direction, edges: [(Int, Int)], from: Int, to: Int) -> Bool {
+  edges.has((from, to)) or (direction is :undirected and edges.has((to, from)))
+}
+
+spec fn is_step(edges: [(Int, Int)], along: Bool, against: Bool, from: Int, to: Int) -> Bool {
+  from != to and ((along and edges.has((from, to))) or (against and edges.has((to, from))))
+}
+
+spec fn is_rising(nodes: [Int]) -> Bool {
+  every i in 0..nodes.size {
+    every j in 0..i { nodes[j] < nodes[i] }
+  }
 }

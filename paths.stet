@@ -1,0 +1,119 @@
+// Open two-step paths, and the role of the node in the middle (Gould and Fernandez, 1989).
+
+part of wholinks
+
+// Each comment gives the categories along the path, where the broker is in the middle.
+pub type Role =
+  | coordinator     // A, A, A
+  | gatekeeper      // B, A, A
+  | representative  // A, A, B
+  | consultant      // B, A, B
+  | liaison         // B, A, C
+  | unlabeled       // One of the three has no category.
+
+// A path from `source` through a broker to `target`, with no edge from `source` to `target`.
+pub data OpenPath { source: Int, target: Int, role: Role }
+
+fn role_of(source: Int?, broker: Int?, target: Int?) -> Role {
+  (some(from), some(own), some(to)) = (source, broker, target) else return :unlabeled
+  match (from == own, to == own) {
+    (true, true) => :coordinator
+    (false, true) => :gatekeeper
+    (true, false) => :representative
+    (false, false) => if from == to { :consultant } else { :liaison }
+  }
+}
+
+// Lists the open paths through one node, in order of source and then target. A path has three
+// different nodes, and is listed once however often its edges are repeated. An undirected path is
+// listed from each end.
+pub fn Categorized.open_paths(self, broker: Int) -> List<OpenPath> {
+  require 0 <= broker < @graph.node_count
+  claim every path in result { @is_open_path(broker, path) }
+  claim every source: Int, target: Int {
+    if @graph.is_open(source, broker, target) { has_path(result, source, target) }
+  }
+
+  claim is_in_order(result)
+
+  sources = @graph.predecessors[broker]
+  targets = @graph.successors[broker]
+  var paths = List<OpenPath>()
+  for at, source in sources {
+    invariant is_in_order(paths)
+    invariant every path in paths { at > 0 and path.source <= sources[at - 1] }
+    invariant every from in sources[..at] {
+      every to in targets {
+        if @graph.is_open(from, broker, to) { has_path(paths, from, to) }
+      }
+    }
+
+    for next, target in targets {
+      invariant is_in_order(paths)
+      invariant every path in paths {
+        path.source < source
+          or (path.source == source and next > 0 and path.target <= targets[next - 1])
+      }
+
+      invariant every from in sources[..at] {
+        every to in targets {
+          if @graph.is_open(from, broker, to) { has_path(paths, from, to) }
+        }
+      }
+
+      invariant every to in targets[..next] {
+        if @graph.is_open(source, broker, to) { has_path(paths, source, to) }
+      }
+
+      if source == target or is_listed(@graph.successors[source], target) { continue }
+      role = role_of(@kinds[source], @kinds[broker], @kinds[target])
+      paths.push(OpenPath { source, target, role })
+    }
+  }
+
+  paths
+}
+
+// The claims above are written in terms of these definitions.
+
+spec fn Graph.is_open(self, source: Int, broker: Int, target: Int) -> Bool {
+  source != broker
+    and broker != target
+    and source != target
+    and has_edge(@direction, @edges, source, broker)
+    and has_edge(@direction, @edges, broker, target)
+    and not has_edge(@direction, @edges, source, target)
+}
+
+spec fn Categorized.is_open_path(self, broker: Int, path: OpenPath) -> Bool {
+  @graph.is_open(path.source, broker, path.target)
+    and @kinds.get(path.source) is some(source)
+    and @kinds.get(broker) is some(own)
+    and @kinds.get(path.target) is some(target)
+    and fits_role(path.role, source, own, target)
+}
+
+spec fn fits_role(role: Role, source: Int?, broker: Int?, target: Int?) -> Bool {
+  is_labeled = source is not none and broker is not none and target is not none
+  match role {
+    :coordinator => is_labeled and source == broker and broker == target
+    :gatekeeper => is_labeled and source != broker and broker == target
+    :representative => is_labeled and source == broker and broker != target
+    :consultant => is_labeled and source == target and source != broker
+    :liaison => is_labeled and source != broker and broker != target and source != target
+    :unlabeled => not is_labeled
+  }
+}
+
+spec fn has_path(paths: [OpenPath], source: Int, target: Int) -> Bool {
+  any path in paths { path.source == source and path.target == target }
+}
+
+// The order is strict, so no path comes twice.
+spec fn is_in_order(paths: [OpenPath]) -> Bool {
+  every i in 0..paths.size {
+    every j in 0..i {
+      (paths[j].source, paths[j].target) < (paths[i].source, paths[i].target)
+    }
+  }
+}
