@@ -26,7 +26,7 @@ fn role_of(source: Int?, broker: Int?, target: Int?) -> Role {
 
 // Lists the open paths through one node, in order of source and then target. A path has three
 // different nodes, and is listed once however often its edges are repeated. An undirected path is
-// listed from each end.
+// listed from each end. A hub can have very many, and `brokerage` counts them without a list.
 pub fn Categorized.open_paths(self, broker: Int) -> List<OpenPath> {
   require 0 <= broker < @graph.node_count
   claim every path in result { @is_open_path(broker, path) }

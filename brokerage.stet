@@ -1,0 +1,117 @@
+// Counts open paths by role, without visiting them.
+//
+// A hub with 100,000 neighbors has ten billion paths. So all the two-step paths through a node are
+// counted from the kinds of its neighbors, and those that aren't open are then taken away one by
+// one. That takes about as long as finding the graph's triangles.
+
+part of wholinks
+
+// The number of open paths in each role.
+pub type RoleCounts { counts: [Int; 6] = [0; 6] }
+
+pub fn RoleCounts.of_role(self, role: Role) -> Int { @counts[Int(role)] }
+
+// Includes the paths that have an unlabeled node.
+pub fn RoleCounts.total(self) -> Int { @counts.sum() }
+
+fn RoleCounts.add(edit self, role: Role, paths: Int) { @counts[Int(role)] += paths }
+
+// Returns the counts for each node, of the paths that `open_paths` lists for it.
+pub fn Categorized.brokerage(self) -> List<RoleCounts> {
+  var counter = PathCounter.new(self)
+  List.filled_by(@graph.node_count, broker => counter.open_paths(self, broker))
+}
+
+// Returns the counts for the whole graph.
+pub fn Categorized.total_brokerage(self) -> RoleCounts {
+  var counter = PathCounter.new(self), total = RoleCounts {}
+  for broker in 0..@graph.node_count {
+    counts = counter.open_paths(self, broker)
+    for role in Role.all { total.add(role, counts.of_role(role)) }
+  }
+
+  total
+}
+
+// Working space that's shared by all the brokers. Each call leaves it cleared.
+type PathCounter { targets_by_kind: List<Int>, is_target: List<Bool> }
+
+fn PathCounter.new(network: Categorized) -> PathCounter {
+  PathCounter {
+    targets_by_kind: List.filled(network.categories.size, 0),
+    is_target: List.filled(network.graph.node_count, false),
+  }
+}
+
+// Roughly how many nodes can be scanned in the time of one binary search.
+const scans_per_search = 8
+
+fn PathCounter.open_paths(edit self, network: Categorized, broker: Int) -> RoleCounts {
+  kinds = network.kinds
+  targets = network.graph.successors[broker]
+  var counts = @all_paths(network, broker)
+
+  for target in targets { @is_target[target] = true }
+  for source in network.graph.predecessors[broker] {
+    // A round trip isn't a path.
+    if @is_target[source] {
+      counts.add(role_of(kinds[source], kinds[broker], kinds[source]), -1)
+    }
+
+    // Scanning a hub's successors for each of its small neighbors would take quadratic time.
+    direct = network.graph.successors[source]
+    if direct.size <= targets.size * scans_per_search {
+      for target in direct {
+        if @is_target[target] {
+          counts.add(role_of(kinds[source], kinds[broker], kinds[target]), -1)
+        }
+      }
+    } else {
+      for target in targets {
+        if is_listed(direct, target) {
+          counts.add(role_of(kinds[source], kinds[broker], kinds[target]), -1)
+        }
+      }
+    }
+  }
+
+  for target in targets { @is_target[target] = false }
+  counts
+}
+
+// Counts every pair of a predecessor and a successor, whether or not it makes an open path.
+fn PathCounter.all_paths(edit self, network: Categorized, broker: Int) -> RoleCounts {
+  sources = network.graph.predecessors[broker]
+  targets = network.graph.successors[broker]
+  var counts = RoleCounts {}
+
+  if network.kinds[broker] is some(own) {
+    var labeled = 0
+    for target in targets {
+      kind = network.kinds[target] else continue
+      @targets_by_kind[kind] += 1
+      labeled += 1
+    }
+
+    inside = @targets_by_kind[own]
+    outside = labeled - inside
+    for source in sources {
+      kind = network.kinds[source] else continue
+      if kind == own {
+        counts.add(:coordinator, inside)
+        counts.add(:representative, outside)
+      } else {
+        counts.add(:gatekeeper, inside)
+        counts.add(:consultant, @targets_by_kind[kind])
+        counts.add(:liaison, outside - @targets_by_kind[kind])
+      }
+    }
+
+    for target in targets {
+      if network.kinds[target] is some(kind) { @targets_by_kind[kind] = 0 }
+    }
+  }
+
+  counts.add(:unlabeled, sources.size * targets.size - counts.total())
+  counts
+}
