@@ -6,7 +6,7 @@ pub module
 import math
 import unicode
 
-part network, categories, mixing, assortativity, numbers, paths, brokerage
+part network, categories, mixing, assortativity, numbers, paths, brokerage, shuffling
 
 // Why some input was refused. Edges and nodes are numbered from 0, in the order they were given.
 pub type Problem =
@@ -16,6 +16,7 @@ pub type Problem =
   | wrong_label_count(nodes: Int, labels: Int)
   | not_finite(node: Int)
   | unknown_category(Text)
+  | bad_random_number(number: Int, limit: Int)
 
 Problem is Shown {
   fn text(self) -> Text {
@@ -26,6 +27,8 @@ Problem is Shown {
       :wrong_label_count(nodes, labels) => "the graph has {nodes} nodes, but got {labels} labels"
       :not_finite(node) => "node {node} has a number that isn't finite"
       :unknown_category(name) => "no node has the category \"{name}\""
+      :bad_random_number(number, limit) =>
+        "a random number had to be from 0 to {limit - 1}, but was {number}"
     }
   }
 }
