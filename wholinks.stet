@@ -6,7 +6,7 @@ pub module
 import math
 import unicode
 
-part network, categories, mixing, assortativity, numbers, paths, brokerage, shuffling
+part network, categories, mixing, assortativity, numbers, paths, brokerage, shuffling, chance
 
 // Why some input was refused. Edges and nodes are numbered from 0, in the order they were given.
 pub type Problem =

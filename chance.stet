@@ -1,0 +1,106 @@
+// Compares a score with those that shuffled labels get.
+
+part of wholinks
+
+// Scores this close are a tie. Two arrangements that score the same on paper can differ by
+// rounding, and missing those ties would make a pattern look rarer than it is. Every score is
+// either a whole number or between -1 and 1, so one tolerance suits them all.
+const tie_tolerance = 1e-9
+
+// Which scores count as being at least as extreme as the observed one.
+pub type Tail = high | low | either
+
+pub type ShuffleTest {
+  // The score of the real labels, or none if that's undefined.
+  pub readonly observed: F64?,
+  // The score of each shuffle that had one, in order.
+  pub readonly scores: List<F64> = [],
+  // The number of shuffles whose score was undefined. They're left out of the statistics.
+  pub readonly undefined_rounds: Int = 0,
+}
+
+fn ShuffleTest.record(edit self, score: F64?) {
+  match score {
+    some(defined) => @scores.push(defined)
+    none => @undefined_rounds += 1
+  }
+}
+
+// Returns the shuffles' mean score, or none if they have no scores.
+pub fn ShuffleTest.mean(self) -> F64? {
+  if @scores.is_empty() { return none }
+  math.exact_sum(@scores) / F64(@scores.size)
+}
+
+// Returns the sample standard deviation of the shuffles' scores, which shows how large chance
+// effects are. It's exactly 0 if they all tie, and none if there are fewer than two.
+pub fn ShuffleTest.standard_deviation(self) -> F64? {
+  if @scores.size < 2 { return none }
+  if (try @scores.max()) - (try @scores.min()) <= tie_tolerance { return 0.0 }
+
+  mean = try @mean()
+  gaps = @scores.map(score => score - mean)
+  (math.exact_dot(gaps, gaps) / F64(gaps.size - 1)).sqrt()
+}
+
+// Returns how many standard deviations the observed score is above the shuffles' mean. It's none if
+// that score is undefined, or the shuffles' scores don't vary.
+pub fn ShuffleTest.z_score(self) -> F64? {
+  deviation = try @standard_deviation()
+  if deviation == 0.0 { return none }
+  ((try @observed) - (try @mean())) / deviation
+}
+
+// Returns the share of arrangements whose score is at least as extreme as the observed one. The
+// real labels count as one of them, so it's never 0. For `:either`, it's twice the smaller tail, up
+// to 1. It's none if the observed score is undefined, or the shuffles have no scores.
+pub fn ShuffleTest.p_value(self, tail: Tail) -> F64? {
+  observed = try @observed
+  if @scores.is_empty() { return none }
+
+  high = 1 + @scores.count(score => score >= observed - tie_tolerance)
+  low = 1 + @scores.count(score => score <= observed + tie_tolerance)
+  arrangements = 1 + @scores.size
+  extreme = match tail {
+    :high => high
+    :low => low
+    :either => min(2 * min(high, low), arrangements)
+  }
+
+  F64(extreme) / F64(arrangements)
+}
+
+// Scores the real labels, and then `rounds` shuffles of a copy of them. Each round shuffles what
+// the last one left, by `shuffle(below)`.
+pub fn Categorized.test_assortativity<E>(
+  self,
+  rounds: Size,
+  below: fn(Int) -> Int fails E,
+) -> ShuffleTest fails Problem | E {
+  claim if succeeds { result.scores.size + result.undefined_rounds == rounds }
+
+  var outcome = ShuffleTest { observed: @assortativity() }, network = copy self
+  for _ in 0..rounds {
+    network.shuffle(below)
+    outcome.record(network.assortativity())
+  }
+
+  outcome
+}
+
+// Does the same as `Categorized.test_assortativity`, for numbers.
+pub fn Measured.test_assortativity<E>(
+  self,
+  rounds: Size,
+  below: fn(Int) -> Int fails E,
+) -> ShuffleTest fails Problem | E {
+  claim if succeeds { result.scores.size + result.undefined_rounds == rounds }
+
+  var outcome = ShuffleTest { observed: @assortativity() }, network = copy self
+  for _ in 0..rounds {
+    network.shuffle(below)
+    outcome.record(network.assortativity())
+  }
+
+  outcome
+}

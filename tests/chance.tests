@@ -1,0 +1,80 @@
+import random
+import wholinks { Categorized, Graph, Measured, ShuffleTest, Tail }
+import ./samples { Sample, karate_edges, karate_sides, lettered }
+
+fn tested(network: Categorized, rounds: Size) -> ShuffleTest {
+  var rng = random.new(1)
+  network.test_assortativity(rounds, n => rng.below(n))
+}
+
+test "the statistics of three shuffles, worked by hand" {
+  // These turn aabb into abba, then aabb, then abab.
+  var draws: Deque<Int> = Deque()
+  for draw in [1, 2, 1, 1, 2, 1, 3, 1, 1] { draws.push_back(draw) }
+  outcome = lettered(:undirected, "aabb", [(0, 1), (2, 3)])
+    .test_assortativity(3, _ => draws.pop_front() else panic("three draws for each round"))
+
+  expect outcome.observed == 1.0 and outcome.scores == [-1.0, 1.0, -1.0]
+  expect outcome.mean() == -1.0 / 3.0
+  expect outcome.standard_deviation() is some(deviation)
+    and deviation.is_near((4.0 / 3.0).sqrt(), 1e-15)
+  expect outcome.z_score() is some(z) and z.is_near((4.0 / 3.0).sqrt(), 1e-15)
+  expect outcome.p_value(:high) == 0.5 and outcome.p_value(:low) == 1.0
+  expect outcome.p_value(:either) == 1.0
+}
+
+test "no shuffle of the karate club comes near its real split" {
+  outcome = tested(lettered(:undirected, karate_sides, karate_edges), 199)
+  expect outcome.p_value(:high) == 0.005 and outcome.p_value(:either) == 0.01
+  expect outcome.p_value(:low) == 1.0
+}
+
+test "a p-value approaches the exact one" {
+  // Two of the six ways to place these labels keep both edges inside a category.
+  outcome = tested(lettered(:undirected, "aabb", [(0, 1), (2, 3)]), 5000)
+  expect outcome.p_value(:high) is some(p) and p.is_near(1.0 / 3.0, 0.02)
+}
+
+test "shuffles with an undefined score are counted apart" {
+  outcome = tested(lettered(:undirected, "aba", [(0, 1)]), 60)
+  expect outcome.undefined_rounds > 0 and outcome.scores.size + outcome.undefined_rounds == 60
+  expect outcome.mean() == -1.0 and outcome.p_value(:low) == 1.0
+}
+
+test "an undefined score has no p-value, even if its shuffles have scores" {
+  outcome = tested(lettered(:undirected, "aab", [(0, 1)]), 60)
+  expect outcome.observed is none and outcome.mean() == -1.0
+  expect outcome.p_value(each(Tail.all)) is none and outcome.z_score() is none
+}
+
+test "too few shuffles say nothing" {
+  network = lettered(:undirected, "aabb", [(0, 1), (2, 3)])
+  expect tested(network, 0).mean() is none and tested(network, 0).p_value(:high) is none
+  expect tested(network, 1).standard_deviation() is none and tested(network, 1).z_score() is none
+}
+
+test "rounding isn't mistaken for variation among the shuffles" {
+  // In a complete graph, every arrangement scores the same.
+  graph = Graph.new(:undirected, 4, [(0, 1), (0, 2), (0, 3), (1, 2), (1, 3), (2, 3)])
+  var rng = random.new(1)
+  outcome = Measured.new(graph, [0.1, 0.7, 3.3, 19.9]).test_assortativity(50, n => rng.below(n))
+  expect outcome.standard_deviation() == 0.0 and outcome.z_score() is none
+  expect outcome.p_value(each(Tail.all)) == 1.0
+}
+
+test "a change of unit changes no p-value" (sample: Sample, seed: u32) {
+  steps = sample.colors.map(color => color.map(it => F64(Int(it))))
+  tenths = steps.map(step => step.map(x => 20.1 + x / 10.0))
+  var rng = random.new(seed), same_rng = random.new(seed)
+  whole = Measured.new(sample.graph(), steps).test_assortativity(20, n => rng.below(n))
+  scaled = Measured.new(sample.graph(), tenths).test_assortativity(20, n => same_rng.below(n))
+  for tail in Tail.all { expect whole.p_value(tail) == scaled.p_value(tail) }
+}
+
+test "the same numbers give the same result, with a p-value above 0" (sample: Sample) {
+  outcome = tested(sample.categorized(), 10)
+  expect outcome.scores == tested(sample.categorized(), 10).scores
+  for tail in Tail.all {
+    if outcome.p_value(tail) is some(p) { expect 0.0 < p <= 1.0 }
+  }
+}
