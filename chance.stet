@@ -104,3 +104,48 @@ pub fn Measured.test_assortativity<E>(
 
   outcome
 }
+
+// Compares the whole graph's count for each role with its counts in `rounds` shuffles.
+pub fn Categorized.test_brokerage<E>(
+  self,
+  rounds: Size,
+  below: fn(Int) -> Int fails E,
+) -> Map<Role, ShuffleTest> fails Problem | E {
+  var outcomes = tests_by_role(@total_brokerage()), network = copy self
+  for _ in 0..rounds {
+    network.shuffle(below)
+    record_by_role(edit outcomes, network.total_brokerage())
+  }
+
+  outcomes
+}
+
+// Does the same for each of `brokers`, in one series of shuffles. A broker's own category is
+// shuffled along with the rest.
+pub fn Categorized.test_brokers<E>(
+  self,
+  brokers: [Int],
+  rounds: Size,
+  below: fn(Int) -> Int fails E,
+) -> List<Map<Role, ShuffleTest>> fails Problem | E {
+  require every broker in brokers { 0 <= broker < @graph.node_count }
+
+  var counter = PathCounter.new(self), network = copy self
+  var outcomes = brokers.map(broker => tests_by_role(counter.open_paths(self, broker)))
+  for _ in 0..rounds {
+    network.shuffle(below)
+    for at, broker in brokers {
+      record_by_role(edit outcomes[at], counter.open_paths(network, broker))
+    }
+  }
+
+  outcomes
+}
+
+fn tests_by_role(observed: RoleCounts) -> Map<Role, ShuffleTest> {
+  Map.of(Role.all, role => (role, ShuffleTest { observed: F64(observed.of_role(role)) }))
+}
+
+fn record_by_role(edit outcomes: Map<Role, ShuffleTest>, counts: RoleCounts) {
+  for role in Role.all { outcomes[role].record(F64(counts.of_role(role))) }
+}

@@ -1,5 +1,5 @@
 import random
-import wholinks { Categorized, Graph, Measured, ShuffleTest, Tail }
+import wholinks { Categorized, Graph, Measured, Role, ShuffleTest, Tail }
 import ./samples { Sample, karate_edges, karate_sides, lettered }
 
 fn tested(network: Categorized, rounds: Size) -> ShuffleTest {
@@ -77,4 +77,41 @@ test "the same numbers give the same result, with a p-value above 0" (sample: Sa
   for tail in Tail.all {
     if outcome.p_value(tail) is some(p) { expect 0.0 < p <= 1.0 }
   }
+}
+
+test "a lone path is a gatekeeper's in a third of the shuffles" {
+  var rng = random.new(1)
+  roles = lettered(:directed, "baa", [(0, 1), (1, 2)]).test_brokerage(3000, n => rng.below(n))
+  expect roles[:gatekeeper].observed == 1.0
+  expect roles[:gatekeeper].p_value(:high) is some(p) and p.is_near(1.0 / 3.0, 0.03)
+
+  // Two categories can't make a liaison.
+  expect roles[:liaison].mean() == 0.0 and roles[:liaison].z_score() is none
+}
+
+test "each test records what shuffling by hand gives" (sample: Sample, seed: u32) {
+  var network = sample.categorized(), rngs = [random.new(seed); 4]
+  brokers = [4, 0]
+  scores = network.test_assortativity(5, n => rngs[0].below(n)).scores
+  whole = network.test_brokerage(5, n => rngs[1].below(n))
+  by_broker = network.test_brokers(brokers, 5, n => rngs[2].below(n))
+  for at, broker in brokers {
+    for role in Role.all {
+      expect by_broker[at][role].observed == F64(network.brokerage()[broker].of_role(role))
+    }
+  }
+
+  var expected = List<F64>()
+  for round in 0..5 {
+    network.shuffle(n => rngs[3].below(n))
+    if network.assortativity() is some(score) { expected.push(score) }
+    for role in Role.all {
+      expect whole[role].scores[round] == F64(network.total_brokerage().of_role(role))
+      for at, broker in brokers {
+        expect by_broker[at][role].scores[round] == F64(network.brokerage()[broker].of_role(role))
+      }
+    }
+  }
+
+  expect scores == expected
 }
