@@ -1,0 +1,70 @@
+// Checks and times each job on large graphs whose answers are known.
+import random
+import wholinks { Categorized, Graph, Measured }
+
+fn timed<T, E>(job: Str, work: fn() -> T fails E) -> T fails E {
+  start = Clock.monotonic()
+  answer = work()
+  Console.print("{job}: {Clock.monotonic() - start}")
+  answer
+}
+
+fn confirm(what: Str, holds: Bool) {
+  if not holds { panic("wrong {what}") }
+}
+
+fn labels(node_count: Size, kind_count: Int) -> List<Text?> {
+  List.filled_by(node_count, node => some("kind {node % kind_count}"))
+}
+
+// Each node links to five random nodes of its own kind, and five of any kind.
+fn sparse(node_count: Size) {
+  var rng = random.new(1), edges = List<(Int, Int)>()
+  for node in 0..node_count {
+    for _ in 0..5 {
+      edges.push((node, rng.below(node_count / 10) * 10 + node % 10))
+      edges.push((node, rng.below(node_count)))
+    }
+  }
+
+  Console.print("A random graph of {node_count} nodes and {edges.size} edges")
+  graph = timed("  graph", () => Graph.new(:directed, node_count, edges))
+  kinds = Categorized.new(graph, labels(node_count, 10))
+  sizes = Measured.new(graph, List.filled_by(node_count, node => some(F64(node % 10))))
+  confirm("table", timed("  table", () => kinds.mixing()).labeled_edges == edges.size)
+
+  by_kind =
+    timed("  3 shuffles of categories", () => kinds.test_assortativity(3, n => rng.below(n)))
+  by_size = timed("  3 shuffles of numbers", () => sizes.test_assortativity(3, n => rng.below(n)))
+  for outcome in [by_kind, by_size] {
+    confirm("score", outcome.observed is some(score) and score.is_near(0.5, 0.01))
+    confirm("mean", outcome.mean() is some(mean) and mean.is_near(0.0, 0.01))
+  }
+
+  paths = timed("  brokerage", () => kinds.total_brokerage()).total()
+  confirm("paths", (F64(paths) / F64(node_count)).is_near(100.0, 1.0))
+}
+
+// Every node has a category of its own, and the hub is a liaison between each two others.
+fn star(leaves: Size) {
+  Console.print("A star of {leaves} leaves")
+  graph = Graph.new(:undirected, leaves + 1, List.filled_by(leaves, leaf => (0, leaf + 1)))
+  kinds = Categorized.new(graph, labels(leaves + 1, leaves + 1))
+  confirm("links", timed("  table", () => kinds.mixing().links()).size == leaves)
+  counts = timed("  brokerage", () => kinds.brokerage())
+  confirm("liaisons", counts[0].of_role(:liaison) == leaves * (leaves - 1))
+}
+
+// Every path is closed, which is the most work for this many edges.
+fn complete(node_count: Size) {
+  Console.print("A complete graph of {node_count} nodes")
+  edges = List.filled_by(node_count * node_count, at => (at / node_count, at % node_count))
+  kinds = Categorized.new(Graph.new(:directed, node_count, edges), labels(node_count, 10))
+  confirm("paths", timed("  brokerage", () => kinds.total_brokerage()).total() == 0)
+}
+
+fn main() {
+  sparse(1_000_000)
+  star(1_000_000)
+  complete(1000)
+}
