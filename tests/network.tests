@@ -1,4 +1,4 @@
-import wholinks { Graph }
+import wholinks { Graph, Problem }
 
 test "loops and repeated edges are kept" {
   graph = Graph.new(:directed, 3, [(0, 1), (0, 1), (2, 2)])
@@ -20,4 +20,16 @@ test "a name that's unknown or ambiguous is refused" {
   expect Graph.from_names(:directed, ["fox"], [("fox", "Fox")]) fails :unknown_name(0, "Fox")
   expect Graph.from_names(:directed, ["fox"], [("owl", "fox")]) fails :unknown_name(0, "owl")
   expect Graph.from_names(:directed, ["fox", "owl", "fox"], []) fails :repeated_name("fox")
+}
+
+fn message(problem: Problem) -> Text { "{problem}" }
+
+test message {
+  :node_out_of_range(1, 7) => "edge 1 uses node 7, which isn't in the graph"
+  :unknown_name(0, "owl")  => `edge 0 uses the name "owl", which no node has`
+  :repeated_name("fox")    => `two nodes are named "fox"`
+  :wrong_label_count(3, 2) => "the graph has 3 nodes, but got 2 labels"
+  :not_finite(4)           => "node 4 has a number that isn't finite"
+  :unknown_category("B")   => `no node has the category "B"`
+  :bad_random_number(5, 5) => "a random number had to be from 0 to 4, but was 5"
 }
