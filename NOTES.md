@@ -18,3 +18,12 @@
 4. A score with no variation behind it is reported as undefined, and never as 0, NaN or noise.
 5. A shuffle only moves my labels around. It loses none, invents none and leaves the edges alone.
 6. Chance comes from my random numbers alone, so the same numbers give the same result.
+
+## Other rules
+- Categories are listed in the order that they first appear among the nodes, even if they have no
+  edges.
+- The printed table has a row and a column for unlabeled nodes only if some edge has such an end.
+- A shuffle of k labeled nodes asks for numbers below k, k - 1 and so on down to 2. Each round of a
+  test shuffles what the last one left. Changing either would change the results for a known seed.
+- In the test of a single broker, its own category is shuffled too.
+- The shuffles' standard deviation divides by one less than their number, and is 0 if they all tie.
