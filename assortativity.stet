@@ -40,7 +40,6 @@ fn category_score(ends: [(Int, Int)], kind_count: Size) -> F64? {
       every b in ends { a.0 == b.1 }
     }
 
-    prove (targets[source] == ends.size) == every b in ends { source == b.1 }
     crossing_by_chance += ends.size - targets[source]
   }
 

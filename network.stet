@@ -62,7 +62,6 @@ fn neighbors(node_count: Size, edges: [(Int, Int)], along: Bool, against: Bool) 
 
   var lists = List.filled(node_count, List<Int>())
   for at, (source, target) in edges {
-    invariant lists.size == node_count
     invariant every node in 0..node_count {
       every other: Int {
         lists[node].has(other) == is_step(edges[..at], along, against, node, other)

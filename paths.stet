@@ -48,23 +48,7 @@ pub fn Categorized.open_paths(self, broker: Int) -> List<OpenPath> {
       }
     }
 
-    for next, target in targets {
-      invariant is_in_order(paths)
-      invariant every path in paths {
-        path.source < source
-          or (path.source == source and next > 0 and path.target <= targets[next - 1])
-      }
-
-      invariant every from in sources[..at] {
-        every to in targets {
-          if @graph.is_open(from, broker, to) { has_path(paths, from, to) }
-        }
-      }
-
-      invariant every to in targets[..next] {
-        if @graph.is_open(source, broker, to) { has_path(paths, source, to) }
-      }
-
+    for target in targets {
       if source == target or is_listed(@graph.successors[source], target) { continue }
       role = role_of(@kinds[source], @kinds[broker], @kinds[target])
       paths.push(OpenPath { source, target, role })

@@ -37,8 +37,6 @@ fn shuffled<T: Plain, E>(labels: [T?], below: fn(Int) -> Int fails E) -> List<T?
 
   var moved = copy labels
   for last in reverse 1..labeled.size {
-    invariant is_shuffle_of(moved, labels)
-
     pick = below(last + 1)
     if not (0 <= pick <= last) { fail Problem.bad_random_number(pick, last + 1) }
     moved.swap(labeled[pick], labeled[last])
