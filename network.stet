@@ -96,8 +96,25 @@ fn is_listed(nodes: [Int], node: Int) -> Bool {
 // Makes a graph whose edges refer to nodes by name. A node's number is its position in `names`.
 pub fn Graph.from_names(direction: Direction, names: [Text], edges: [(Text, Text)]) -> Graph
     fails Problem {
+  claim succeeds
+    == (names.all_distinct(name => name)
+      and every edge in edges { names.has(edge.0) and names.has(edge.1) })
+  claim if succeeds {
+    result.direction == direction and result.node_count == names.size
+  }
+
+  // Naming the graph's edges gives back those that were passed, with every loop and repeat.
+  claim if succeeds {
+    result.edges.size == edges.size and every at, edge in result.edges {
+      names[edge.0] == edges[at].0 and names[edge.1] == edges[at].1
+    }
+  }
+
   var nodes = Map<Text, Int>()
   for node, name in names {
+    invariant every known, at in nodes { 0 <= at < node and names[at] == known }
+    invariant every at in 0..node { nodes.get(names[at]) == at }
+
     if nodes.has(name) { fail Problem.repeated_name(name) }
     nodes[name] = node
   }

@@ -1,4 +1,4 @@
-import wholinks { Graph, Problem }
+import wholinks { Direction, Graph, Problem }
 
 test "loops and repeated edges are kept" {
   graph = Graph.new(:directed, 3, [(0, 1), (0, 1), (2, 2)])
@@ -14,6 +14,19 @@ test "an edge to a node that isn't there is refused" {
 test "named nodes are numbered by their positions" {
   graph = Graph.from_names(:directed, ["fox", "hare", "moss"], [("hare", "moss"), ("fox", "hare")])
   expect graph.node_count == 3 and graph.edges == [(1, 2), (0, 1)]
+}
+
+test "a graph made from names keeps its direction, loops and repeats" {
+  direction = each(Direction.all)
+  edges: List<(Text, Text)> = [("owl", "fox"), ("owl", "fox"), ("fox", "owl"), ("fox", "fox")]
+  graph = Graph.from_names(direction, ["owl", "fox", "moss"], edges)
+  expect graph.direction == direction and graph.node_count == 3
+  expect graph.edges == [(0, 1), (0, 1), (1, 0), (1, 1)]
+}
+
+test "an unknown name is reported with its own edge" {
+  edges: List<(Text, Text)> = [("fox", "fox"), each(("fox", "owl"), ("owl", "fox"))]
+  expect Graph.from_names(:directed, ["fox"], edges) fails :unknown_name(1, "owl")
 }
 
 test "a name that's unknown or ambiguous is refused" {
