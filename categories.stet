@@ -25,6 +25,15 @@ pub fn Categorized.new(take graph: Graph, labels: [Text?]) -> Categorized fails 
     every node in 0..labels.size { result.label(node) == labels[node] }
   }
 
+  // The categories are the labels that occur, in order of first appearance.
+  claim if succeeds {
+    every kind, name in result.categories {
+      labels.has(name) and every earlier in result.categories[..kind] {
+        first_node(labels, earlier) < first_node(labels, name)
+      }
+    }
+  }
+
   if labels.size != graph.node_count { fail :wrong_label_count(graph.node_count, labels.size) }
 
   var categories = List<Text>(), kind_of = Map<Text, Int>(), kinds = List<Int?>()
@@ -39,6 +48,12 @@ pub fn Categorized.new(take graph: Graph, labels: [Text?]) -> Categorized fails 
       match kinds[done] {
         some(kind) => 0 <= kind < categories.size and labels[done] == categories[kind]
         none => labels[done] is none
+      }
+    }
+
+    invariant every kind, name in categories {
+      first_node(labels, name) < node and every earlier in categories[..kind] {
+        first_node(labels, earlier) < first_node(labels, name)
       }
     }
 
@@ -62,4 +77,9 @@ pub fn Categorized.label(self, node: Int) -> Text? {
   require 0 <= node < @graph.node_count
 
   @categories[try @kinds[node]]
+}
+
+// The first node that has a label, or the number of nodes if there's none.
+spec fn first_node(labels: [Text?], name: Text) -> Int {
+  labels.find_where(label => label == name) else labels.size
 }

@@ -11,6 +11,11 @@ pub type Measured { pub readonly graph: Graph, pub readonly values: List<F64?> }
 // Takes one number for each node, with none for an unlabeled one. NaN and the infinities are
 // refused, since one of them would spoil the whole score.
 pub fn Measured.new(take graph: Graph, values: [F64?]) -> Measured fails Problem {
+  claim succeeds
+    == (values.size == graph.node_count and every value in values {
+      if value is some(x) { x.is_finite() }
+    })
+
   claim if succeeds {
     identical(result.graph, old graph) and identical(result.values, values)
   }
@@ -26,6 +31,9 @@ pub fn Measured.new(take graph: Graph, values: [F64?]) -> Measured fails Problem
 // Sorts the nodes into the categories that `category_of` gives their numbers, as for a table of
 // links or for brokerage. Unlabeled nodes stay unlabeled.
 pub fn Measured.grouped(self, category_of: fn(F64) -> Text) -> Categorized {
+  claim identical(result.graph, @graph)
+  claim every node, value in @values { result.label(node) == value.map(x => category_of(x)) }
+
   Categorized.new(@graph, @values.map(value => value.map(x => category_of(x)))) catch _ {
     panic("there's a value for each node")
   }

@@ -9,6 +9,11 @@ test "there has to be one label for each node" {
   expect Categorized.new(graph, ["a", none, "b"]) fails :wrong_label_count(2, 3)
 }
 
+test "categories are in order of first appearance, even those with no edges" {
+  network = Categorized.new(Graph.new(:directed, 6, [(5, 3)]), ["b", none, "", "a", "b", "B"])
+  expect network.categories == ["b", "", "a", "B"]
+}
+
 test "a directed table has a row for each source" {
   expect "{lettered(:directed, "aab.", edges).mixing()}" == """
                  a  b  (unlabeled)
