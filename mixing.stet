@@ -43,7 +43,7 @@ pub fn Categorized.mixing(self) -> Mixing {
 
   claim result.labeled_edges == @graph.edges.count(edge => @is_labeled(edge))
   claim result.labeled_edges + result.unlabeled_edges == @graph.edges.size
-  claim result.categories == @categories
+  claim result.categories == @categories and result.direction == @graph.direction
 
   var counts = Map<Cell, Int>(), labeled_edges = 0, unlabeled_edges = 0
   for (source, target) in @graph.edges {
@@ -68,6 +68,8 @@ pub fn Categorized.mixing(self) -> Mixing {
 // In an undirected graph, either order gives the edges between the two. A name that no node has is
 // refused, since a misspelled one would otherwise look like a category with no links.
 pub fn Mixing.count(self, source: Text?, target: Text?) -> Int fails Problem {
+  claim fails == any label in [source, target] { label is some(name) and not @categories.has(name) }
+
   @count_kinds(@kind_of(source), @kind_of(target))
 }
 

@@ -1,4 +1,4 @@
-import wholinks { Categorized, Graph, Link }
+import wholinks { Categorized, Direction, Graph, Link }
 import ./samples { Sample, lettered }
 
 const edges: List<(Int, Int)> = [(0, 1), (0, 1), (1, 2), (2, 0), (2, 2), (3, 0), (0, 3), (3, 3)]
@@ -34,6 +34,40 @@ test "an undirected table shows each edge once" {
     """
 }
 
+test "one edge with an unlabeled end is enough for a row and a column" {
+  expect "{lettered(:directed, "a.", [(0, 1)]).mixing()}" == """
+                 a  (unlabeled)
+    a            0            1
+    (unlabeled)  0            0
+
+    """
+}
+
+test "an unlabeled node with no edges adds no row or column" {
+  expect "{lettered(each(Direction.all), each("a", "a."), [(0, 0)]).mixing()}" == "   a\na  1\n"
+}
+
+test "the printed table shows every edge once, under its own names" (sample: Sample) {
+  mixing = sample.categorized().mixing()
+  var labels = mixing.categories.map(name => some(name))
+  if sample.edges.any(edge => sample.colors[edge.0] is none or sample.colors[edge.1] is none) {
+    labels.push(none)
+  }
+
+  var expected: List<Text> = labels.map(label => label else "(unlabeled)"), total = 0
+  for row, source in labels {
+    expected.push(source else "(unlabeled)")
+    first_column = if sample.direction is :directed { 0 } else { row }
+    for target in labels[first_column..] {
+      expected.push("{mixing.count(source, target)}")
+      total += mixing.count(source, target)
+    }
+  }
+
+  expect "{mixing}".words().list().join(" ") == expected.join(" ")
+  expect total == sample.edges.size
+}
+
 test "links come row by row, with unlabeled ends last" {
   mixing = lettered(:undirected, ".ba", [(0, 2), (2, 1), (1, 1), (1, 2)]).mixing()
   expect mixing.links() == [
@@ -41,6 +75,13 @@ test "links come row by row, with unlabeled ends last" {
     Link { source: "b", target: "a", edges: 2 },
     Link { source: "a", target: none, edges: 1 },
   ]
+}
+
+test "links are sorted by source and then target, however the edges were ordered" {
+  every_pair = List.filled_by(9, at => (at % 3, at / 3))
+  links = lettered(:directed, ".ba", each(every_pair, every_pair.reversed())).mixing().links()
+  expect links.map(link => "{link.source else "."}{link.target else "."}").join(" ")
+    == "bb ba b. ab aa a. .b .a .."
 }
 
 test "a misspelled category isn't mistaken for one with no links" {
