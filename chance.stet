@@ -35,6 +35,8 @@ pub fn ShuffleTest.mean(self) -> F64? {
 // Returns the sample standard deviation of the shuffles' scores, which shows how large chance
 // effects are. It's exactly 0 if they all tie, and none if there are fewer than two.
 pub fn ShuffleTest.standard_deviation(self) -> F64? {
+  claim (result is none) == (@scores.size < 2)
+
   if @scores.size < 2 { return none }
   if (try @scores.max()) - (try @scores.min()) <= tie_tolerance { return 0.0 }
 
@@ -46,6 +48,12 @@ pub fn ShuffleTest.standard_deviation(self) -> F64? {
 // Returns how many standard deviations the observed score is above the shuffles' mean. It's none if
 // that score is undefined, or the shuffles' scores don't vary.
 pub fn ShuffleTest.z_score(self) -> F64? {
+  claim (result is none)
+    == (@observed is none or @standard_deviation() is none or @standard_deviation() == 0.0)
+
+  // Shuffles that all score the same never give a number, however their mean is rounded.
+  claim if @scores.all(score => score.is_finite() and score == @scores[0]) { result is none }
+
   deviation = try @standard_deviation()
   if deviation == 0.0 { return none }
   ((try @observed) - (try @mean())) / deviation
@@ -55,6 +63,9 @@ pub fn ShuffleTest.z_score(self) -> F64? {
 // real labels count as one of them, so it's never 0. For `:either`, it's twice the smaller tail, up
 // to 1. It's none if the observed score is undefined, or the shuffles have no scores.
 pub fn ShuffleTest.p_value(self, tail: Tail) -> F64? {
+  claim (result is none) == (@observed is none or @scores.is_empty())
+  claim if result is some(p) { 0.0 < p <= 1.0 }
+
   observed = try @observed
   if @scores.is_empty() { return none }
 
