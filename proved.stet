@@ -1,6 +1,6 @@
 // Rules that span several calls. They're proved through the public calls, as a user would make
 // them.
-import ./wholinks { Categorized }
+import ./wholinks { Categorized, Measured, Problem }
 
 // Looking up the labels of any two nodes gives the number of edges between those labels.
 pub proof fn counts_by_name_are_right(network: Categorized, a: Int, b: Int) {
@@ -11,4 +11,47 @@ pub proof fn counts_by_name_are_right(network: Categorized, a: Int, b: Int) {
       ends == (network.label(a), network.label(b))
         or (network.graph.direction is :undirected and ends == (network.label(b), network.label(a)))
     })
+}
+
+// A shuffle never fails if its random numbers are in range, and nor does a test that shuffles.
+pub fn shuffles_succeed(edit kinds: Categorized, edit sizes: Measured, edit numbers: List<Int>)
+    fails Problem {
+  claim succeeds
+
+  kinds.shuffle(n => next_below(edit numbers, n))
+  sizes.shuffle(n => next_below(edit numbers, n))
+}
+
+pub fn assortativity_tests_succeed(
+  kinds: Categorized,
+  sizes: Measured,
+  rounds: Size,
+  edit numbers: List<Int>,
+) fails Problem {
+  claim succeeds
+
+  _ = kinds.test_assortativity(rounds, n => next_below(edit numbers, n))
+  _ = sizes.test_assortativity(rounds, n => next_below(edit numbers, n))
+}
+
+pub fn brokerage_tests_succeed(
+  kinds: Categorized,
+  brokers: [Int],
+  rounds: Size,
+  edit numbers: List<Int>,
+) fails Problem {
+  require every broker in brokers { 0 <= broker < kinds.graph.node_count }
+  claim succeeds
+
+  _ = kinds.test_brokerage(rounds, n => next_below(edit numbers, n))
+  _ = kinds.test_brokers(brokers, rounds, n => next_below(edit numbers, n))
+}
+
+// Stands for every valid source of random numbers, since some list gives any series of answers.
+fn next_below(edit numbers: List<Int>, limit: Int) -> Int {
+  // The source is only asked when there's a choice.
+  proved require limit >= 2
+  claim 0 <= result < limit
+
+  (numbers.pop() else 0).clamp(0, limit - 1)
 }

@@ -32,6 +32,17 @@ test "recorded numbers always give the same order" {
   expect limits == [4, 3, 2] and letters_of(network) == "cd.ab"
 }
 
+test "a shuffle asks for one number fewer than there are labeled nodes" (sample: Sample) {
+  var network = sample.categorized(), limits = List<Int>()
+  network.shuffle(n => {
+    limits.push(n)
+    0
+  })
+
+  labeled = sample.colors.count(color => color is not none)
+  expect limits == List.filled_by(max(labeled - 1, 0), at => labeled - at)
+}
+
 test "a number out of range is refused, and changes nothing" {
   var network = lettered(:directed, "abc", [])
   bad = each(-1, 2)
