@@ -87,7 +87,7 @@ pub fn Categorized.test_assortativity<E>(
   self,
   rounds: Size,
   below: fn(Int) -> Int fails E,
-) -> ShuffleTest fails Problem | E {
+) -> ShuffleTest fails Problem | E uses nothing {
   claim if succeeds { result.scores.size + result.undefined_rounds == rounds }
 
   var outcome = ShuffleTest { observed: @assortativity() }, network = copy self
@@ -104,7 +104,7 @@ pub fn Measured.test_assortativity<E>(
   self,
   rounds: Size,
   below: fn(Int) -> Int fails E,
-) -> ShuffleTest fails Problem | E {
+) -> ShuffleTest fails Problem | E uses nothing {
   claim if succeeds { result.scores.size + result.undefined_rounds == rounds }
 
   var outcome = ShuffleTest { observed: @assortativity() }, network = copy self
@@ -121,7 +121,7 @@ pub fn Categorized.test_brokerage<E>(
   self,
   rounds: Size,
   below: fn(Int) -> Int fails E,
-) -> Map<Role, ShuffleTest> fails Problem | E {
+) -> Map<Role, ShuffleTest> fails Problem | E uses nothing {
   var outcomes = tests_by_role(@total_brokerage()), network = copy self
   for _ in 0..rounds {
     network.shuffle(below)
@@ -138,7 +138,7 @@ pub fn Categorized.test_brokers<E>(
   brokers: [Int],
   rounds: Size,
   below: fn(Int) -> Int fails E,
-) -> List<Map<Role, ShuffleTest>> fails Problem | E {
+) -> List<Map<Role, ShuffleTest>> fails Problem | E uses nothing {
   require every broker in brokers { 0 <= broker < @graph.node_count }
 
   var counter = PathCounter.new(self), network = copy self

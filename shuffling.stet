@@ -5,7 +5,8 @@ part of wholinks
 // Shuffles the categories among the nodes that have one. `below(n)` has to return a number from 0
 // to n - 1, each equally likely, as in `n => rng.below(n)`. With k labeled nodes, it's called for
 // k, k - 1 and so on down to 2. If it fails or returns something else, nothing changes.
-pub fn Categorized.shuffle<E>(edit self, below: fn(Int) -> Int fails E) fails Problem | E {
+pub fn Categorized.shuffle<E>(edit self, below: fn(Int) -> Int fails E) fails Problem | E
+    uses nothing {
   claim identical(@graph, old @graph) and @categories == old @categories
   claim is_shuffle_of(@kinds, old @kinds)
   claim if fails { identical(self, old self) }
@@ -14,7 +15,8 @@ pub fn Categorized.shuffle<E>(edit self, below: fn(Int) -> Int fails E) fails Pr
 }
 
 // Shuffles the numbers among the nodes that have one, in the same way as `Categorized.shuffle`.
-pub fn Measured.shuffle<E>(edit self, below: fn(Int) -> Int fails E) fails Problem | E {
+pub fn Measured.shuffle<E>(edit self, below: fn(Int) -> Int fails E) fails Problem | E
+    uses nothing {
   claim identical(@graph, old @graph)
   claim is_shuffle_of(@values, old @values)
   claim if fails { identical(self, old self) }

@@ -1,5 +1,5 @@
 import random
-import wholinks { Categorized, Graph, Measured, Role, ShuffleTest, Tail }
+import wholinks { Categorized, Graph, Measured, Problem, Role, ShuffleTest, Tail }
 import ./samples { Sample, karate_edges, karate_sides, lettered }
 
 fn tested(network: Categorized, rounds: Size) -> ShuffleTest {
@@ -91,10 +91,16 @@ test "a lone path is a gatekeeper's in a third of the shuffles" {
 
 test "each test records what shuffling by hand gives" (sample: Sample, seed: u32) {
   var network = sample.categorized(), rngs = [random.new(seed); 4]
-  brokers = [4, 0]
+  brokers = [4, 0, 4]
   scores = network.test_assortativity(5, n => rngs[0].below(n)).scores
   whole = network.test_brokerage(5, n => rngs[1].below(n))
   by_broker = network.test_brokers(brokers, 5, n => rngs[2].below(n))
+  for role in Role.all {
+    expect whole[role].observed == F64(network.total_brokerage().of_role(role))
+    expect whole[role].scores.size == 5 and by_broker.all(roles => roles[role].scores.size == 5)
+  }
+
+  expect by_broker.size == brokers.size
   for at, broker in brokers {
     for role in Role.all {
       expect by_broker[at][role].observed == F64(network.brokerage()[broker].of_role(role))
@@ -114,4 +120,64 @@ test "each test records what shuffling by hand gives" (sample: Sample, seed: u32
   }
 
   expect scores == expected
+}
+
+test "three shuffles of numbers, worked by hand" {
+  // These turn 1 1 5 into 5 1 1, then 1 1 5, then 1 5 1.
+  var draws: List<Int> = [0, 1, 0, 1, 1, 1]
+  sizes = Measured.new(Graph.new(:undirected, 3, [(1, 2)]), [1.0, 1.0, 5.0])
+  outcome = sizes.test_assortativity(3, _ => draws.remove(0))
+  expect outcome.observed == -1.0 and outcome.scores == [-1.0, -1.0]
+  expect outcome.undefined_rounds == 1 and draws.is_empty()
+}
+
+test "the test of numbers records what shuffling by hand gives" (sample: Sample, seed: u32) {
+  values = sample.colors.map(color => color.map(it => [0.5, 2.0, -7.0][Int(it)]))
+  var sizes = Measured.new(sample.graph(), values)
+  var rng = random.new(seed)
+  var same_rng = random.new(seed)
+  outcome = sizes.test_assortativity(5, n => rng.below(n))
+  expect outcome.observed == sizes.assortativity()
+
+  var expected = List<F64>()
+  for _ in 0..5 {
+    sizes.shuffle(n => same_rng.below(n))
+    if sizes.assortativity() is some(score) { expected.push(score) }
+  }
+
+  expect outcome.scores == expected and outcome.undefined_rounds == 5 - expected.size
+}
+
+test "nodes that avoid their own kind are far below chance" {
+  ring = Graph.new(:undirected, 40, List.filled_by(40, node => (node, (node + 1) % 40)))
+  sizes = Measured.new(ring, List.filled_by(40, node => some(F64(node % 2))))
+  var rng = random.new(1)
+  for outcome in [
+    sizes.test_assortativity(199, n => rng.below(n)),
+    tested(sizes.grouped(x => "{x}"), 199),
+  ] {
+    expect outcome.p_value(:low) == 0.005 and outcome.p_value(:either) == 0.01
+    expect outcome.z_score() is some(z) and z < -4.0
+  }
+}
+
+data OutOfNumbers {}
+
+type Job = categories | numbers | whole_graph | one_broker
+
+fn run_two_rounds<E>(job: Job, below: fn(Int) -> Int fails E) fails Problem | E {
+  kinds = lettered(:directed, "ab", [(0, 1)])
+  match job {
+    :categories => _ = kinds.test_assortativity(2, below)
+    :numbers => _ = Measured.new(kinds.graph, [1.0, 2.0]).test_assortativity(2, below)
+    :whole_graph => _ = kinds.test_brokerage(2, below)
+    :one_broker => _ = kinds.test_brokers([0], 2, below)
+  }
+}
+
+test "a test fails if the numbers for its last round are bad or missing" {
+  job = each(Job.all)
+  var bad: List<Int> = [0, 2], too_few: List<Int> = [0]
+  expect run_two_rounds(job, _ => bad.remove(0)) fails Problem.bad_random_number(2, 2)
+  expect run_two_rounds(job, _ => too_few.pop() else fail OutOfNumbers {}) fails OutOfNumbers {}
 }

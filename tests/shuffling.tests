@@ -63,6 +63,12 @@ test "the caller's own failure is passed on" {
   expect letters_of(network) == "abc"
 }
 
+test "the caller's numbers may come from a port, though the package uses none" {
+  var network = lettered(:directed, "ab", [])
+  network.shuffle(n => Random.below(n))
+  expect letters_of(network) is "ab" | "ba"
+}
+
 test "numbers move just as categories do" (sample: Sample, seed: u32) {
   var network = sample.categorized(), rng = random.new(seed), same_rng = random.new(seed)
   var sizes =
