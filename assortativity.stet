@@ -13,6 +13,8 @@ pub fn Categorized.assortativity(self) -> F64? {
     }
   }
 
+  tested claim if result is some(score) { -1.0 <= score <= 1.0 }
+
   category_score(@graph.labeled_ends(@kinds), @categories.size)
 }
 

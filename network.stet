@@ -149,8 +149,18 @@ fn Graph.labeled_ends<T: Plain>(self, labels: [T?]) -> List<(T, T)> {
     }
   }
 
+  // Each edge has the same weight in a score, even a loop or a repeat.
+  claim every from: T, to: T {
+    result.count(pair => identical(pair, (from, to)))
+      == weight(@direction, @edges, labels, from, to)
+  }
+
   var ends = List<(T, T)>()
-  for (source, target) in @edges {
+  for at, (source, target) in @edges {
+    invariant every a: T, b: T {
+      ends.count(pair => identical(pair, (a, b))) == weight(@direction, @edges[..at], labels, a, b)
+    }
+
     from = labels[source] else continue
     to = labels[target] else continue
     ends.push((from, to))
@@ -158,6 +168,23 @@ fn Graph.labeled_ends<T: Plain>(self, labels: [T?]) -> List<(T, T)> {
   }
 
   ends
+}
+
+// How often the edges lead from one label to another. An undirected edge leads both ways.
+spec fn weight<T: Exact>(
+  direction: Direction,
+  edges: [(Int, Int)],
+  labels: [T?],
+  from: T,
+  to: T,
+) -> Int {
+  along = edges.count(edge => has_label(labels, edge.0, from) and has_label(labels, edge.1, to))
+  against = edges.count(edge => has_label(labels, edge.1, from) and has_label(labels, edge.0, to))
+  if direction is :directed { along } else { along + against }
+}
+
+spec fn has_label<T: Exact>(labels: [T?], node: Int, label: T) -> Bool {
+  labels.get(node) is some(some(own)) and identical(own, label)
 }
 
 // Whether the edges, as they were given, lead directly from one node to another.

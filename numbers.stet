@@ -45,6 +45,7 @@ pub fn Measured.grouped(self, category_of: fn(F64) -> Text) -> Categorized {
 // both a source and a target.
 pub fn Measured.assortativity(self) -> F64? {
   claim (result is none) == @lacks_variation()
+  tested claim if result is some(score) { -1.0 <= score <= 1.0 }
 
   correlation(@graph.labeled_ends(@values))
 }
