@@ -12,9 +12,25 @@ pub type RoleCounts { counts: [Int; 6] = [0; 6] }
 pub fn RoleCounts.of_role(self, role: Role) -> Int { @counts[Int(role)] }
 
 // Includes the paths that have an unlabeled node.
-pub fn RoleCounts.total(self) -> Int { @counts.sum() }
+pub fn RoleCounts.total(self) -> Int {
+  claim result
+    == @of_role(:coordinator)
+      + @of_role(:gatekeeper)
+      + @of_role(:representative)
+      + @of_role(:consultant)
+      + @of_role(:liaison)
+      + @of_role(:unlabeled)
 
-fn RoleCounts.add(edit self, role: Role, paths: Int) { @counts[Int(role)] += paths }
+  @counts.sum()
+}
+
+fn RoleCounts.add(edit self, role: Role, paths: Int) {
+  claim every other: Role {
+    @of_role(other) == (old self).of_role(other) + if other == role { paths } else { 0 }
+  }
+
+  @counts[Int(role)] += paths
+}
 
 // Returns the counts for each node, of the paths that `open_paths` lists for it.
 pub fn Categorized.brokerage(self) -> List<RoleCounts> {
@@ -36,6 +52,13 @@ pub fn Categorized.total_brokerage(self) -> RoleCounts {
 // Working space that's shared by all the brokers. Each call leaves it cleared.
 type PathCounter { targets_by_kind: List<Int>, is_target: List<Bool> }
 
+spec fn PathCounter.is_clear_for(self, network: Categorized) -> Bool {
+  @targets_by_kind.size == network.categories.size
+    and @is_target.size == network.graph.node_count
+    and (every targets in @targets_by_kind { targets == 0 })
+    and every is_marked in @is_target { not is_marked }
+}
+
 fn PathCounter.new(network: Categorized) -> PathCounter {
   PathCounter {
     targets_by_kind: List.filled(network.categories.size, 0),
@@ -47,11 +70,19 @@ fn PathCounter.new(network: Categorized) -> PathCounter {
 const scans_per_search = 8
 
 fn PathCounter.open_paths(edit self, network: Categorized, broker: Int) -> RoleCounts {
+  proved require 0 <= broker < network.graph.node_count and @is_clear_for(network)
+  claim @is_clear_for(network)
+
   kinds = network.kinds
   targets = network.graph.successors[broker]
   var counts = @all_paths(network, broker)
 
-  for target in targets { @is_target[target] = true }
+  for at, target in targets {
+    invariant every node, is_marked in @is_target { is_marked == targets[..at].has(node) }
+
+    @is_target[target] = true
+  }
+
   for source in network.graph.predecessors[broker] {
     // A round trip isn't a path.
     if @is_target[source] {
@@ -75,19 +106,43 @@ fn PathCounter.open_paths(edit self, network: Categorized, broker: Int) -> RoleC
     }
   }
 
-  for target in targets { @is_target[target] = false }
+  for at, target in targets {
+    invariant every node, is_marked in @is_target {
+      is_marked == (targets.has(node) and not targets[..at].has(node))
+    }
+
+    @is_target[target] = false
+  }
+
   counts
 }
 
 // Counts every pair of a predecessor and a successor, whether or not it makes an open path.
 fn PathCounter.all_paths(edit self, network: Categorized, broker: Int) -> RoleCounts {
+  proved require 0 <= broker < network.graph.node_count and @is_clear_for(network)
+  claim @is_clear_for(network)
+  claim every role: Role {
+    result.of_role(role) == pairs_in_role(
+      network.kinds,
+      role,
+      network.graph.predecessors[broker],
+      broker,
+      network.graph.successors[broker],
+    )
+  }
+
   sources = network.graph.predecessors[broker]
   targets = network.graph.successors[broker]
   var counts = RoleCounts {}
 
   if network.kinds[broker] is some(own) {
     var labeled = 0
-    for target in targets {
+    for at, target in targets {
+      invariant labeled == labeled_among(network.kinds, targets[..at])
+      invariant every k, tally in @targets_by_kind {
+        tally == kind_among(network.kinds, k, targets[..at])
+      }
+
       kind = network.kinds[target] else continue
       @targets_by_kind[kind] += 1
       labeled += 1
@@ -95,7 +150,15 @@ fn PathCounter.all_paths(edit self, network: Categorized, broker: Int) -> RoleCo
 
     inside = @targets_by_kind[own]
     outside = labeled - inside
-    for source in sources {
+    for at, source in sources {
+      invariant counts.of_role(:unlabeled) == 0
+      invariant every role: Role {
+        role is :unlabeled
+          or counts.of_role(role)
+            == pairs_in_role(network.kinds, role, sources[..at], broker, targets)
+      }
+
+      proof roles_follow_from_tallies(network.kinds, source, broker, targets)
       kind = network.kinds[source] else continue
       if kind == own {
         counts.add(:coordinator, inside)
@@ -107,11 +170,22 @@ fn PathCounter.all_paths(edit self, network: Categorized, broker: Int) -> RoleCo
       }
     }
 
-    for target in targets {
+    for at, target in targets {
+      invariant every k, tally in @targets_by_kind {
+        tally == 0 or kind_among(network.kinds, k, targets[at..]) > 0
+      }
+
       if network.kinds[target] is some(kind) { @targets_by_kind[kind] = 0 }
     }
   }
 
+  prove counts.of_role(:unlabeled) == 0
+  prove every role: Role {
+    role is :unlabeled
+      or counts.of_role(role) == pairs_in_role(network.kinds, role, sources, broker, targets)
+  }
+
+  proof each_pair_has_one_role(network.kinds, sources, broker, targets)
   counts.add(:unlabeled, sources.size * targets.size - counts.total())
   counts
 }
