@@ -2,7 +2,8 @@
 //
 // A hub with 100,000 neighbors has ten billion paths. So all the two-step paths through a node are
 // counted from the kinds of its neighbors, and those that aren't open are then taken away one by
-// one. That takes about as long as finding the graph's triangles.
+// one. That takes about as long as finding the graph's triangles. proofs/brokerage.stet says why
+// it's right.
 
 part of wholinks
 
@@ -34,14 +35,30 @@ fn RoleCounts.add(edit self, role: Role, paths: Int) {
 
 // Returns the counts for each node, of the paths that `open_paths` lists for it.
 pub fn Categorized.brokerage(self) -> List<RoleCounts> {
+  claim result.size == @graph.node_count
+  claim every broker, counts in result {
+    every role: Role { counts.of_role(role) == @credit(broker, role) }
+  }
+
   var counter = PathCounter.new(self)
-  List.filled_by(@graph.node_count, broker => counter.open_paths(self, broker))
+  List.filled_by(@graph.node_count, broker => {
+    invariant counter.is_clear_for(self)
+
+    counter.open_paths(self, broker)
+  })
 }
 
 // Returns the counts for the whole graph.
 pub fn Categorized.total_brokerage(self) -> RoleCounts {
+  claim every role: Role { result.of_role(role) == @total_credit(role) }
+
   var counter = PathCounter.new(self), total = RoleCounts {}
   for broker in 0..@graph.node_count {
+    invariant counter.is_clear_for(self)
+    invariant every role: Role {
+      total.of_role(role) == range_list(0, broker).sum(node => @credit(node, role))
+    }
+
     counts = counter.open_paths(self, broker)
     for role in Role.all { total.add(role, counts.of_role(role)) }
   }
@@ -72,49 +89,96 @@ const scans_per_search = 8
 fn PathCounter.open_paths(edit self, network: Categorized, broker: Int) -> RoleCounts {
   proved require 0 <= broker < network.graph.node_count and @is_clear_for(network)
   claim @is_clear_for(network)
+  claim every role: Role { result.of_role(role) == network.credit(broker, role) }
 
-  kinds = network.kinds
+  sources = network.graph.predecessors[broker]
   targets = network.graph.successors[broker]
   var counts = @all_paths(network, broker)
 
-  for at, target in targets {
-    invariant every node, is_marked in @is_target { is_marked == targets[..at].has(node) }
-
-    @is_target[target] = true
-  }
-
-  for source in network.graph.predecessors[broker] {
-    // A round trip isn't a path.
-    if @is_target[source] {
-      counts.add(role_of(kinds[source], kinds[broker], kinds[source]), -1)
+  set_each(edit @is_target, targets, true)
+  for at, source in sources {
+    invariant every role: Role {
+      counts.of_role(role)
+        == network.open_from_all(sources[..at], broker, role)
+          + pairs_in_role(network.kinds, role, sources[at..], broker, targets)
     }
 
-    // Scanning a hub's successors for each of its small neighbors would take quadratic time.
-    direct = network.graph.successors[source]
-    if direct.size <= targets.size * scans_per_search {
-      for target in direct {
-        if @is_target[target] {
-          counts.add(role_of(kinds[source], kinds[broker], kinds[target]), -1)
-        }
-      }
-    } else {
-      for target in targets {
-        if is_listed(direct, target) {
-          counts.add(role_of(kinds[source], kinds[broker], kinds[target]), -1)
-        }
-      }
-    }
+    @remove_closed(edit counts, network, source, broker)
+    proof what_is_left_is_open(network, source, broker)
   }
 
-  for at, target in targets {
-    invariant every node, is_marked in @is_target {
-      is_marked == (targets.has(node) and not targets[..at].has(node))
-    }
-
-    @is_target[target] = false
-  }
-
+  set_each(edit @is_target, targets, false)
+  proof only_predecessors_start_paths(network, broker)
   counts
+}
+
+fn set_each(edit flags: [Bool], nodes: [Int], value: Bool) {
+  claim every node, flag in flags {
+    flag == if nodes.has(node) { value } else { (old flags)[node] }
+  }
+
+  for node in nodes { flags[node] = value }
+}
+
+// Takes away the paths from one source that aren't open.
+fn PathCounter.remove_closed(
+  self,
+  edit counts: RoleCounts,
+  network: Categorized,
+  source: Int,
+  broker: Int,
+) {
+  proved require 0 <= source < network.graph.node_count and 0 <= broker < network.graph.node_count
+  proved require every node, is_marked in @is_target {
+    is_marked == network.graph.successors[broker].has(node)
+  }
+
+  claim every role: Role {
+    counts.of_role(role)
+      == (old counts).of_role(role)
+        - network.round_trips(source, broker, role)
+        - network.shortcuts(source, broker, role)
+  }
+
+  kinds = network.kinds
+  targets = network.graph.successors[broker]
+
+  // A round trip isn't a path.
+  if @is_target[source] {
+    counts.add(role_of(kinds[source], kinds[broker], kinds[source]), -1)
+  }
+
+  spec before = counts
+
+  // Scanning a hub's successors for each of its small neighbors would take quadratic time.
+  direct = network.graph.successors[source]
+  if direct.size <= targets.size * scans_per_search {
+    for at, target in direct {
+      invariant every role: Role {
+        counts.of_role(role)
+          == before.of_role(role)
+            - shared_in_role(kinds, role, source, broker, direct[..at], targets)
+      }
+
+      if @is_target[target] {
+        counts.add(role_of(kinds[source], kinds[broker], kinds[target]), -1)
+      }
+    }
+
+    proof either_list_can_be_scanned(kinds, source, broker, direct, targets)
+  } else {
+    for at, target in targets {
+      invariant every role: Role {
+        counts.of_role(role)
+          == before.of_role(role)
+            - shared_in_role(kinds, role, source, broker, targets[..at], direct)
+      }
+
+      if is_listed(direct, target) {
+        counts.add(role_of(kinds[source], kinds[broker], kinds[target]), -1)
+      }
+    }
+  }
 }
 
 // Counts every pair of a predecessor and a successor, whether or not it makes an open path.
@@ -188,4 +252,32 @@ fn PathCounter.all_paths(edit self, network: Categorized, broker: Int) -> RoleCo
   proof each_pair_has_one_role(network.kinds, sources, broker, targets)
   counts.add(:unlabeled, sources.size * targets.size - counts.total())
   counts
+}
+
+// The public claims above are written in terms of these definitions.
+
+// The credit that a broker is due: one for each pair of nodes that it joins by an open path in that
+// role. This tries every pair against the edges as they were given.
+spec fn Categorized.credit(self, broker: Int, role: Role) -> Int {
+  range_list(0, @graph.node_count).sum(source => @open_from(source, broker, role))
+}
+
+spec fn Categorized.open_from(self, source: Int, broker: Int, role: Role) -> Int {
+  range_list(0, @graph.node_count).count(target => @earns(source, broker, target, role))
+}
+
+spec fn Categorized.earns(self, source: Int, broker: Int, target: Int, role: Role) -> Bool {
+  @graph.is_open(source, broker, target) and has_role(@kinds, role, source, broker, target)
+}
+
+spec fn Categorized.total_credit(self, role: Role) -> Int {
+  range_list(0, @graph.node_count).sum(broker => @credit(broker, role))
+}
+
+spec fn has_role(kinds: [Int?], role: Role, source: Int, broker: Int, target: Int) -> Bool {
+  fits_role(role, kind_at(kinds, source), kind_at(kinds, broker), kind_at(kinds, target))
+}
+
+spec fn kind_at(kinds: [Int?], node: Int) -> Int? {
+  if 0 <= node < kinds.size { kinds[node] } else { none }
 }

@@ -15,6 +15,8 @@ pub type Role =
 pub data OpenPath { source: Int, target: Int, role: Role }
 
 fn role_of(source: Int?, broker: Int?, target: Int?) -> Role {
+  claim every role: Role { (result == role) == fits_role(role, source, broker, target) }
+
   (some(from), some(own), some(to)) = (source, broker, target) else return :unlabeled
   match (from == own, to == own) {
     (true, true) => :coordinator

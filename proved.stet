@@ -1,6 +1,6 @@
 // Rules that span several calls. They're proved through the public calls, as a user would make
 // them.
-import ./wholinks { Categorized, Measured, Problem }
+import ./wholinks { Categorized, Measured, Problem, Role }
 
 // Looking up the labels of any two nodes gives the number of edges between those labels.
 pub proof fn counts_by_name_are_right(network: Categorized, a: Int, b: Int) {
@@ -11,6 +11,20 @@ pub proof fn counts_by_name_are_right(network: Categorized, a: Int, b: Int) {
       ends == (network.label(a), network.label(b))
         or (network.graph.direction is :undirected and ends == (network.label(b), network.label(a)))
     })
+}
+
+// A node gets no credit if everyone who links to it also links directly to everyone it links to.
+pub proof fn a_bypassed_node_gets_no_credit(network: Categorized, node: Int, role: Role) {
+  require network.graph.direction is :directed, 0 <= node < network.graph.node_count
+  require every first in network.graph.edges {
+    every second in network.graph.edges {
+      if first.1 == node and second.0 == node and first.0 != second.1 {
+        network.graph.edges.has((first.0, second.1))
+      }
+    }
+  }
+
+  claim network.brokerage()[node].of_role(role) == 0
 }
 
 // A shuffle never fails if its random numbers are in range, and nor does a test that shuffles.

@@ -2,14 +2,6 @@
 
 part of wholinks
 
-spec fn kind_at(kinds: [Int?], node: Int) -> Int? {
-  if 0 <= node < kinds.size { kinds[node] } else { none }
-}
-
-spec fn has_role(kinds: [Int?], role: Role, source: Int, broker: Int, target: Int) -> Bool {
-  fits_role(role, kind_at(kinds, source), kind_at(kinds, broker), kind_at(kinds, target))
-}
-
 spec fn labeled_among(kinds: [Int?], nodes: [Int]) -> Int {
   nodes.count(node => kind_at(kinds, node) is not none)
 }
@@ -91,5 +83,165 @@ proof fn each_target_has_one_role(kinds: [Int?], source: Int, broker: Int, targe
 
   if targets.size > 0 {
     each_target_has_one_role(kinds, source, broker, targets[..targets.size - 1])
+  }
+}
+
+// The paths from one source that have a role, and whose target is in both lists.
+spec fn shared_in_role(
+  kinds: [Int?],
+  role: Role,
+  source: Int,
+  broker: Int,
+  scanned: [Int],
+  other: [Int],
+) -> Int {
+  scanned.count(target => other.has(target) and has_role(kinds, role, source, broker, target))
+}
+
+spec fn Categorized.targets_of(self, node: Int) -> [Int] {
+  if 0 <= node < @graph.successors.size { @graph.successors[node] } else { [] }
+}
+
+spec fn Categorized.round_trips(self, source: Int, broker: Int, role: Role) -> Int {
+  Int(@targets_of(broker).has(source) and has_role(@kinds, role, source, broker, source))
+}
+
+// The paths from one source that a direct edge closes.
+spec fn Categorized.shortcuts(self, source: Int, broker: Int, role: Role) -> Int {
+  shared_in_role(@kinds, role, source, broker, @targets_of(broker), @targets_of(source))
+}
+
+spec fn Categorized.open_from_all(self, sources: [Int], broker: Int, role: Role) -> Int {
+  sources.sum(source => @open_from(source, broker, role))
+}
+
+// Two lists without repeats have the same sum, if the nodes that only one has add nothing.
+proof fn sum_over_shared(xs: [Int], ys: [Int], term: fn(Int) -> Int) {
+  require is_rising(xs), is_rising(ys)
+  require every x in xs { term(x) == 0 or ys.has(x) }
+  require every y in ys { term(y) == 0 or xs.has(y) }
+  decreases xs.size + ys.size
+  claim xs.sum(term) == ys.sum(term)
+
+  if xs.last() is some(x) and ys.last() is some(y) {
+    if x == y {
+      sum_over_shared(xs[..xs.size - 1], ys[..ys.size - 1], term)
+    } else if x > y {
+      sum_over_shared(xs[..xs.size - 1], ys, term)
+    } else {
+      sum_over_shared(xs, ys[..ys.size - 1], term)
+    }
+  }
+}
+
+proof fn count_over_shared(xs: [Int], ys: [Int], passes: fn(Int) -> Bool) {
+  require is_rising(xs), is_rising(ys)
+  require every x in xs { not passes(x) or ys.has(x) }
+  require every y in ys { not passes(y) or xs.has(y) }
+  claim xs.count(passes) == ys.count(passes)
+
+  sum_over_shared(xs, ys, node => Int(passes(node)))
+}
+
+proof fn either_list_can_be_scanned(kinds: [Int?], source: Int, broker: Int, xs: [Int], ys: [Int]) {
+  require is_rising(xs), is_rising(ys)
+  claim every role: Role {
+    shared_in_role(kinds, role, source, broker, xs, ys)
+      == shared_in_role(kinds, role, source, broker, ys, xs)
+  } by {
+    count_over_shared(
+      xs,
+      ys,
+      node => xs.has(node) and ys.has(node) and has_role(kinds, role, source, broker, node),
+    )
+  }
+}
+
+proof fn range_has_each_node_once(node_count: Int) {
+  claim is_rising(range_list(0, node_count))
+  claim every node in 0..node_count { range_list(0, node_count).has(node) } by {
+    prove range_list(0, node_count)[node] == node
+  }
+}
+
+proof fn only_successors_end_paths(network: Categorized, source: Int, broker: Int, role: Role) {
+  require 0 <= broker < network.graph.node_count
+
+  spec targets = network.targets_of(broker)
+  claim network.open_from(source, broker, role)
+    == targets.count(target => network.earns(source, broker, target, role))
+
+  range_has_each_node_once(network.graph.node_count)
+  prove every target in targets {
+    targets.has(target) and 0 <= target < network.graph.node_count
+  }
+
+  count_over_shared(
+    targets,
+    range_list(0, network.graph.node_count),
+    target => network.earns(source, broker, target, role),
+  )
+}
+
+// Each path from a predecessor is a round trip, or closed by a direct edge, or open.
+proof fn what_is_left_is_open(network: Categorized, source: Int, broker: Int) {
+  require 0 <= broker < network.graph.node_count, 0 <= source < network.graph.node_count
+  require network.graph.predecessors[broker].has(source)
+
+  spec targets = network.targets_of(broker)
+  claim every role: Role {
+    targets_in_role(network.kinds, role, source, broker, targets)
+      == network.round_trips(source, broker, role)
+        + network.shortcuts(source, broker, role)
+        + network.open_from(source, broker, role)
+  } by {
+    only_successors_end_paths(network, source, broker, role)
+    split_targets(network, source, broker, role, targets.size)
+  }
+}
+
+// The same, for the broker's first few targets.
+proof fn split_targets(network: Categorized, source: Int, broker: Int, role: Role, done: Int) {
+  require 0 <= broker < network.graph.node_count, 0 <= source < network.graph.node_count
+  require network.graph.predecessors[broker].has(source)
+  require 0 <= done <= network.targets_of(broker).size
+
+  spec targets = network.targets_of(broker)[..done]
+  claim targets_in_role(network.kinds, role, source, broker, targets)
+    == Int(targets.has(source) and has_role(network.kinds, role, source, broker, source))
+      + shared_in_role(network.kinds, role, source, broker, targets, network.targets_of(source))
+      + targets.count(target => network.earns(source, broker, target, role))
+
+  if targets.last() is some(last) {
+    split_targets(network, source, broker, role, done - 1)
+    prove network.targets_of(broker).has(last)
+    prove not network.targets_of(broker)[..done - 1].has(last)
+    prove not network.targets_of(source).has(source)
+    prove network.graph.is_open(source, broker, last)
+      == (last != source and not network.targets_of(source).has(last))
+  }
+}
+
+proof fn only_predecessors_start_paths(network: Categorized, broker: Int) {
+  require 0 <= broker < network.graph.node_count
+
+  spec sources = network.graph.predecessors[broker]
+  claim every role: Role {
+    network.open_from_all(sources, broker, role) == network.credit(broker, role)
+  } by {
+    range_has_each_node_once(network.graph.node_count)
+    prove every source in sources {
+      sources.has(source) and 0 <= source < network.graph.node_count
+    }
+
+    prove every source in 0..network.graph.node_count {
+      sources.has(source) or network.open_from(source, broker, role) == 0
+    }
+
+    sum_over_shared(
+      sources,
+      range_list(0, network.graph.node_count),
+      source => network.open_from(source, broker, role),
+    )
   }
 }
