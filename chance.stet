@@ -122,10 +122,17 @@ pub fn Categorized.test_brokerage<E>(
   rounds: Size,
   below: fn(Int) -> Int fails E,
 ) -> Map<Role, ShuffleTest> fails Problem | E uses nothing {
+  claim if succeeds { @are_tests_of_credit(result, none, rounds) }
+
   var outcomes = tests_by_role(@total_brokerage()), network = copy self
-  for _ in 0..rounds {
+  for round in 0..rounds {
+    invariant network.is_arrangement_of(self)
+    invariant @are_tests_of_credit(outcomes, none, round)
+
     network.shuffle(below)
-    record_by_role(edit outcomes, network.total_brokerage())
+    counts = network.total_brokerage()
+    proof credit_is_from_a_shuffle(self, network, none, counts)
+    record_by_role(edit outcomes, counts)
   }
 
   outcomes
@@ -140,13 +147,32 @@ pub fn Categorized.test_brokers<E>(
   below: fn(Int) -> Int fails E,
 ) -> List<Map<Role, ShuffleTest>> fails Problem | E uses nothing {
   require every broker in brokers { 0 <= broker < @graph.node_count }
+  claim if succeeds {
+    result.size == brokers.size
+      and every at, broker in brokers { @are_tests_of_credit(result[at], broker, rounds) }
+  }
 
   var counter = PathCounter.new(self), network = copy self
-  var outcomes = brokers.map(broker => tests_by_role(counter.open_paths(self, broker)))
-  for _ in 0..rounds {
+  var outcomes = brokers.map(broker => {
+    invariant counter.is_clear_for(self)
+
+    tests_by_role(counter.open_paths(self, broker))
+  })
+
+  for round in 0..rounds {
+    invariant network.is_arrangement_of(self)
+    invariant counter.is_clear_for(self) and outcomes.size == brokers.size
+    invariant every i, tests in outcomes { @are_tests_of_credit(tests, brokers[i], round) }
+
     network.shuffle(below)
     for at, broker in brokers {
-      record_by_role(edit outcomes[at], counter.open_paths(network, broker))
+      invariant counter.is_clear_for(self) and outcomes.size == brokers.size
+      invariant every i in 0..at { @are_tests_of_credit(outcomes[i], brokers[i], round + 1) }
+      invariant every i in at..brokers.size { @are_tests_of_credit(outcomes[i], brokers[i], round) }
+
+      counts = counter.open_paths(network, broker)
+      proof credit_is_from_a_shuffle(self, network, broker, counts)
+      record_by_role(edit outcomes[at], counts)
     }
   }
 
@@ -154,9 +180,60 @@ pub fn Categorized.test_brokers<E>(
 }
 
 fn tests_by_role(observed: RoleCounts) -> Map<Role, ShuffleTest> {
+  claim every role: Role {
+    result.get(role) is some(outcome)
+      and identical(outcome.observed, some(F64(observed.of_role(role))))
+      and outcome.scores.is_empty()
+  }
+
   Map.of(Role.all, role => (role, ShuffleTest { observed: F64(observed.of_role(role)) }))
 }
 
 fn record_by_role(edit outcomes: Map<Role, ShuffleTest>, counts: RoleCounts) {
+  claim every role: Role {
+    if (old outcomes).get(role) is some(before) {
+      outcomes.get(role) is some(after)
+        and identical(after.observed, before.observed)
+        and identical(after.scores, before.scores + [F64(counts.of_role(role))])
+    }
+  }
+
   for role in Role.all { outcomes[role].record(F64(counts.of_role(role))) }
+}
+
+// The claims above are written in terms of these definitions.
+
+// In each role, the observed score is the credit that's due, and each round's is what's due after
+// some shuffle. With no broker, that's the credit of the whole graph.
+spec fn Categorized.are_tests_of_credit(
+  self,
+  outcomes: Map<Role, ShuffleTest>,
+  broker: Int?,
+  rounds: Int,
+) -> Bool {
+  every role: Role {
+    outcomes.get(role) is some(outcome)
+      and outcome.observed is some(observed)
+      and @is_credit(observed, broker, role)
+      and outcome.scores.size == rounds
+      and every score in outcome.scores { @is_shuffled_credit(score, broker, role) }
+  }
+}
+
+spec fn Categorized.is_shuffled_credit(self, score: F64, broker: Int?, role: Role) -> Bool {
+  opaque
+  any other: Categorized {
+    other.is_arrangement_of(self) and other.is_credit(score, broker, role)
+  }
+}
+
+spec fn Categorized.is_credit(self, score: F64, broker: Int?, role: Role) -> Bool {
+  due = if broker is some(node) { @credit(node, role) } else { @total_credit(role) }
+  any paths: Int { paths == due and identical(score, F64(paths)) }
+}
+
+spec fn Categorized.is_arrangement_of(self, real: Categorized) -> Bool {
+  identical(@graph, real.graph)
+    and @categories == real.categories
+    and is_shuffle_of(@kinds, real.kinds)
 }

@@ -7,7 +7,7 @@ import math
 import unicode
 
 part network, categories, mixing, assortativity, numbers, paths, brokerage, shuffling, chance
-part proofs/brokerage
+part proofs/brokerage, proofs/chance
 
 // Why some input was refused. Edges and nodes are numbered from 0, in the order they were given.
 pub type Problem =
