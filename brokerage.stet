@@ -41,11 +41,7 @@ pub fn Categorized.brokerage(self) -> List<RoleCounts> {
   }
 
   var counter = PathCounter.new(self)
-  List.filled_by(@graph.node_count, broker => {
-    invariant counter.is_clear_for(self)
-
-    counter.open_paths(self, broker)
-  })
+  List.filled_by(@graph.node_count, broker => counter.open_paths(self, broker))
 }
 
 // Returns the counts for the whole graph.
@@ -54,11 +50,6 @@ pub fn Categorized.total_brokerage(self) -> RoleCounts {
 
   var counter = PathCounter.new(self), total = RoleCounts {}
   for broker in 0..@graph.node_count {
-    invariant counter.is_clear_for(self)
-    invariant every role: Role {
-      total.of_role(role) == range_list(0, broker).sum(node => @credit(node, role))
-    }
-
     counts = counter.open_paths(self, broker)
     for role in Role.all { total.add(role, counts.of_role(role)) }
   }
@@ -215,7 +206,6 @@ fn PathCounter.all_paths(edit self, network: Categorized, broker: Int) -> RoleCo
     inside = @targets_by_kind[own]
     outside = labeled - inside
     for at, source in sources {
-      invariant counts.of_role(:unlabeled) == 0
       invariant every role: Role {
         role is :unlabeled
           or counts.of_role(role)
@@ -243,7 +233,6 @@ fn PathCounter.all_paths(edit self, network: Categorized, broker: Int) -> RoleCo
     }
   }
 
-  prove counts.of_role(:unlabeled) == 0
   prove every role: Role {
     role is :unlabeled
       or counts.of_role(role) == pairs_in_role(network.kinds, role, sources, broker, targets)

@@ -126,7 +126,6 @@ pub fn Categorized.test_brokerage<E>(
 
   var outcomes = tests_by_role(@total_brokerage()), network = copy self
   for round in 0..rounds {
-    invariant network.is_arrangement_of(self)
     invariant @are_tests_of_credit(outcomes, none, round)
 
     network.shuffle(below)

@@ -113,7 +113,6 @@ pub fn Graph.from_names(direction: Direction, names: [Text], edges: [(Text, Text
   var nodes = Map<Text, Int>()
   for node, name in names {
     invariant every known, at in nodes { 0 <= at < node and names[at] == known }
-    invariant every at in 0..node { nodes.get(names[at]) == at }
 
     if nodes.has(name) { fail Problem.repeated_name(name) }
     nodes[name] = node

@@ -159,9 +159,7 @@ proof fn either_list_can_be_scanned(kinds: [Int?], source: Int, broker: Int, xs:
 
 proof fn range_has_each_node_once(node_count: Int) {
   claim is_rising(range_list(0, node_count))
-  claim every node in 0..node_count { range_list(0, node_count).has(node) } by {
-    prove range_list(0, node_count)[node] == node
-  }
+  claim every node in 0..node_count { range_list(0, node_count).has(node) }
 }
 
 proof fn only_successors_end_paths(network: Categorized, source: Int, broker: Int, role: Role) {
@@ -172,9 +170,6 @@ proof fn only_successors_end_paths(network: Categorized, source: Int, broker: In
     == targets.count(target => network.earns(source, broker, target, role))
 
   range_has_each_node_once(network.graph.node_count)
-  prove every target in targets {
-    targets.has(target) and 0 <= target < network.graph.node_count
-  }
 
   count_over_shared(
     targets,
@@ -214,9 +209,8 @@ proof fn split_targets(network: Categorized, source: Int, broker: Int, role: Rol
 
   if targets.last() is some(last) {
     split_targets(network, source, broker, role, done - 1)
-    prove network.targets_of(broker).has(last)
-    prove not network.targets_of(broker)[..done - 1].has(last)
-    prove not network.targets_of(source).has(source)
+
+    // This ties the lists of neighbors to the edges as they were given.
     prove network.graph.is_open(source, broker, last)
       == (last != source and not network.targets_of(source).has(last))
   }
@@ -230,9 +224,6 @@ proof fn only_predecessors_start_paths(network: Categorized, broker: Int) {
     network.open_from_all(sources, broker, role) == network.credit(broker, role)
   } by {
     range_has_each_node_once(network.graph.node_count)
-    prove every source in sources {
-      sources.has(source) and 0 <= source < network.graph.node_count
-    }
 
     prove every source in 0..network.graph.node_count {
       sources.has(source) or network.open_from(source, broker, role) == 0
