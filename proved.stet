@@ -48,7 +48,14 @@ pub fn assortativity_tests_succeed(
   _ = sizes.test_assortativity(rounds, n => next_below(edit numbers, n))
 }
 
-pub fn brokerage_tests_succeed(
+pub fn a_brokerage_test_succeeds(kinds: Categorized, rounds: Size, edit numbers: List<Int>)
+    fails Problem {
+  claim succeeds
+
+  _ = kinds.test_brokerage(rounds, n => next_below(edit numbers, n))
+}
+
+pub fn a_test_of_brokers_succeeds(
   kinds: Categorized,
   brokers: [Int],
   rounds: Size,
@@ -57,7 +64,6 @@ pub fn brokerage_tests_succeed(
   require every broker in brokers { 0 <= broker < kinds.graph.node_count }
   claim succeeds
 
-  _ = kinds.test_brokerage(rounds, n => next_below(edit numbers, n))
   _ = kinds.test_brokers(brokers, rounds, n => next_below(edit numbers, n))
 }
 
@@ -68,4 +74,29 @@ fn next_below(edit numbers: List<Int>, limit: Int) -> Int {
   claim 0 <= result < limit
 
   (numbers.pop() else 0).clamp(0, limit - 1)
+}
+
+pub data OutOfNumbers {}
+
+// A claim is only proved for the closures that the package passes. So this passes a source that may
+// give any number, or fail, at any point.
+pub fn shuffle_with_any_source(
+  edit kinds: Categorized,
+  edit sizes: Measured,
+  brokers: [Int],
+  rounds: Size,
+  edit numbers: List<Int>,
+) fails Problem | OutOfNumbers {
+  require every broker in brokers { 0 <= broker < kinds.graph.node_count }
+
+  _ = kinds.test_brokers(brokers, rounds, _ => next_number(edit numbers))
+  _ = kinds.test_brokerage(rounds, _ => next_number(edit numbers))
+  _ = kinds.test_assortativity(rounds, _ => next_number(edit numbers))
+  _ = sizes.test_assortativity(rounds, _ => next_number(edit numbers))
+  kinds.shuffle(_ => next_number(edit numbers))
+  sizes.shuffle(_ => next_number(edit numbers))
+}
+
+fn next_number(edit numbers: List<Int>) -> Int fails OutOfNumbers {
+  numbers.pop() else fail OutOfNumbers {}
 }
