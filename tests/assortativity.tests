@@ -21,8 +21,13 @@ test "a score with no variation behind it is undefined" {
   expect lettered(:undirected, "aab.", [(0, 1), (2, 3)]).assortativity() is none
 }
 
-test "variation at just one end gives 0" {
-  expect lettered(:directed, "aab", [(0, 1), (0, 2)]).assortativity() == 0.0
+test "edges that all lead from one category to one other have no score" {
+  expect lettered(:directed, "aabb", [(0, 2), (0, 3), (1, 3)]).assortativity() is none
+}
+
+test "variation at just one end isn't enough for a score" {
+  expect lettered(:directed, "aab", each([(0, 1), (0, 2)], [(1, 0), (2, 0)])).assortativity()
+    is none
 }
 
 test "the score is Newman's formula on the table's shares" (sample: Sample) {
