@@ -7,12 +7,7 @@ part of wholinks
 // It's none, for undefined, if the ends of the other edges all have one category, or there are
 // none.
 pub fn Categorized.assortativity(self) -> F64? {
-  claim (result is none) == every a in @graph.edges {
-    every b in @graph.edges {
-      if @is_labeled(a) and @is_labeled(b) { @kinds[a.0] == @kinds[b.1] }
-    }
-  }
-
+  claim (result is none) == @graph.lacks_variation(@kinds)
   tested claim if result is some(score) { -1.0 <= score <= 1.0 }
 
   category_score(@graph.labeled_ends(@kinds), @categories.size)

@@ -169,6 +169,22 @@ fn Graph.labeled_ends<T: Plain>(self, labels: [T?]) -> List<(T, T)> {
   ends
 }
 
+// What "no variation" means for any score, in terms of the edges as they were given.
+spec fn Graph.lacks_variation<T: Exact + Equal>(self, labels: [T?]) -> Bool {
+  edges = @edges.filter(edge => labels[edge.0] is not none and labels[edge.1] is not none)
+  match @direction {
+    :directed => (every a in edges {
+      every b in edges { labels[a.0] == labels[b.0] }
+    })
+      or (every a in edges {
+        every b in edges { labels[a.1] == labels[b.1] }
+      })
+    :undirected => every a in edges {
+      every b in edges { labels[a.0] == labels[b.1] }
+    }
+  }
+}
+
 // How often the edges lead from one label to another. An undirected edge leads both ways.
 spec fn weight<T: Exact>(
   direction: Direction,

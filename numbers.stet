@@ -44,7 +44,7 @@ pub fn Measured.grouped(self, category_of: fn(F64) -> Text) -> Categorized {
 // all have one number, or their targets do, or there are none. Each end of an undirected edge is
 // both a source and a target.
 pub fn Measured.assortativity(self) -> F64? {
-  claim (result is none) == @lacks_variation()
+  claim (result is none) == @graph.lacks_variation(@values)
   tested claim if result is some(score) { -1.0 <= score <= 1.0 }
 
   correlation(@graph.labeled_ends(@values))
@@ -80,20 +80,4 @@ fn deviations(take xs: List<F64>) -> List<F64> {
   mean = math.exact_sum(xs) / F64(xs.size)
   for edit x in xs { x -= mean }
   xs
-}
-
-// What "no variation" means, in terms of the edges as they were given.
-spec fn Measured.lacks_variation(self) -> Bool {
-  edges = @graph.edges.filter(edge => @values[edge.0] is not none and @values[edge.1] is not none)
-  match @graph.direction {
-    :directed => (every a in edges {
-      every b in edges { @values[a.0] == @values[b.0] }
-    })
-      or (every a in edges {
-        every b in edges { @values[a.1] == @values[b.1] }
-      })
-    :undirected => every a in edges {
-      every b in edges { @values[a.0] == @values[b.1] }
-    }
-  }
 }
