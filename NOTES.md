@@ -1,10 +1,9 @@
 # Notes
 
 ## Open questions about the spec
-- **What is "no variation" for categories?** Here it means that every end of every labeled edge has
-  the same category, which is where Newman's formula is 0/0. If just the sources of a directed graph
-  share a category, or just the targets, the score is 0, as it is in NetworkX. That 0 says little,
-  since no other wiring was possible. For numbers, no variation at either end makes it undefined.
+- **What is "no variation" for categories?** Here it's the same as for numbers: the sources all
+  share a category, or the targets do. Newman's formula then gives 0 or 0/0, whatever they link to.
+  The alternative is to report that 0, as NetworkX does, and call only 0/0 undefined.
 - **How does brokerage work without directions?** An undirected edge runs both ways, so an open path
   is counted once from each end. A node is then a gatekeeper as often as it's a representative.
 - **Do unlabeled nodes take part in a shuffle?** No. Labels move among the labeled nodes, so every

@@ -4,8 +4,8 @@ part of wholinks
 
 // Returns Newman's assortativity coefficient. It's 1 if every edge stays within a category, 0 if as
 // many do as chance would give, and negative if fewer do. Edges with an unlabeled end are left out.
-// It's none, for undefined, if the ends of the other edges all have one category, or there are
-// none.
+// It's none, for undefined, if the sources of the other edges all have one category, or their
+// targets do, or there are none. Each end of an undirected edge is both a source and a target.
 pub fn Categorized.assortativity(self) -> F64? {
   claim (result is none) == @graph.lacks_variation(@kinds)
   tested claim if result is some(score) { -1.0 <= score <= 1.0 }
@@ -14,12 +14,13 @@ pub fn Categorized.assortativity(self) -> F64? {
 }
 
 // Compares the share of edges that cross between kinds with the share that would if each source
-// were paired with each target. The counts are exact, so rounding can't pass for variation.
+// were paired with each target. The counts are exact, so nothing is rounded until the end.
 fn category_score(ends: [(Int, Int)], kind_count: Size) -> F64? {
   require every pair in ends { 0 <= pair.0 < kind_count and 0 <= pair.1 < kind_count }
-  claim (result is none) == every a in ends {
-    every b in ends { a.0 == b.1 }
-  }
+  claim (result is none) == not varies_at_both_ends(ends)
+
+  // If one end has just one kind, the formula gives 0 or 0/0 whatever is at the other.
+  if not varies_at_both_ends(ends) { return none }
 
   var targets = List.filled(kind_count, 0)
   for at, (_, target) in ends {
@@ -40,8 +41,8 @@ fn category_score(ends: [(Int, Int)], kind_count: Size) -> F64? {
     crossing_by_chance += ends.size - targets[source]
   }
 
-  if crossing_by_chance == 0 { return none }
-
+  // No claim needs this step or the invariants above, but they show that the score is never 0/0.
+  prove crossing_by_chance > 0
   crossing = i128(ends.count(pair => pair.0 != pair.1)) * ends.size
   F64(crossing_by_chance - crossing) / F64(crossing_by_chance)
 }

@@ -169,6 +169,12 @@ fn Graph.labeled_ends<T: Plain>(self, labels: [T?]) -> List<(T, T)> {
   ends
 }
 
+// The labels themselves are compared, since a computed variance can miss 0 by a rounding error.
+fn varies_at_both_ends<T: Plain + Equal>(ends: [(T, T)]) -> Bool {
+  first = ends.first() else return false
+  ends.any(pair => pair.0 != first.0) and ends.any(pair => pair.1 != first.1)
+}
+
 // What "no variation" means for any score, in terms of the edges as they were given.
 spec fn Graph.lacks_variation<T: Exact + Equal>(self, labels: [T?]) -> Bool {
   edges = @edges.filter(edge => labels[edge.0] is not none and labels[edge.1] is not none)

@@ -51,9 +51,7 @@ pub fn Measured.assortativity(self) -> F64? {
 }
 
 fn correlation(ends: [(F64, F64)]) -> F64? {
-  // The numbers themselves are compared, since a computed variance can miss 0 by a rounding error.
-  first = try ends.first()
-  if ends.all(pair => pair.0 == first.0) or ends.all(pair => pair.1 == first.1) { return none }
+  if not varies_at_both_ends(ends) { return none }
 
   xs = deviations(ends.map(pair => pair.0))
   ys = deviations(ends.map(pair => pair.1))

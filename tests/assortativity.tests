@@ -41,17 +41,22 @@ test "the score is Newman's formula on the table's shares" (sample: Sample) {
     total += 1.0
   }
 
-  var within = 0.0, by_chance = 0.0
+  var within = 0.0, by_chance = 0.0, used_rows = 0, used_columns = 0
   for i in 0..3 {
     row = shares[i][0] + shares[i][1] + shares[i][2]
     column = shares[0][i] + shares[1][i] + shares[2][i]
     within += shares[i][i] / total
     by_chance += (row / total) * (column / total)
+    if row > 0.0 { used_rows += 1 }
+    if column > 0.0 { used_columns += 1 }
+  }
+
+  actual = sample.categorized().assortativity()
+  if used_rows < 2 or used_columns < 2 {
+    expect actual is none
+    return
   }
 
   expected = (within - by_chance) / (1.0 - by_chance)
-  match sample.categorized().assortativity() {
-    some(score) => expect score.is_near(expected, 1e-12) and -1.0 <= score <= 1.0
-    none => expect expected.is_nan()
-  }
+  expect actual is some(score) and score.is_near(expected, 1e-12) and -1.0 <= score <= 1.0
 }
