@@ -107,3 +107,11 @@ test "every edge is in its own cell and no other" (sample: Sample) {
   expect mixing.links().sum(link => link.edges) == ends.size
   for link in mixing.links() { expect link.edges == mixing.count(link.source, link.target) }
 }
+
+// A search through the names for each lookup would run out of time.
+test "each of very many categories can be looked up" {
+  labels = List.filled_by(100_000, node => some("species {node}"))
+  graph = Graph.new(:directed, labels.size, List.filled_by(labels.size, node => (node, node)))
+  mixing = Categorized.new(graph, labels).mixing()
+  expect labels.all(label => mixing.count(label, label) == 1)
+}
