@@ -3,6 +3,7 @@
 
 pub module
 
+import cost
 import math
 import unicode
 
