@@ -14,7 +14,11 @@ pub type Mixing {
   // The number of edges that have an unlabeled node at one end or both.
   pub readonly unlabeled_edges: Int,
   counts: Map<Cell, Int>,
+  // Each category's position in `categories`.
+  kinds_by_name: Map<Text, Int>,
 }
+  claim every kind, name in @categories { @kinds_by_name.get(name) == kind }
+  claim every name, _ in @kinds_by_name { @categories.has(name) }
 
 // One cell of the table. An unlabeled end is none.
 pub data Link { source: Text?, target: Text?, edges: Int }
@@ -55,12 +59,16 @@ pub fn Categorized.mixing(self) -> Mixing {
     }
   }
 
+  var kinds_by_name = Map<Text, Int>()
+  for kind, name in @categories { kinds_by_name[name] = kind }
+
   Mixing {
     direction: @graph.direction,
     categories: @categories,
     labeled_edges,
     unlabeled_edges,
     counts,
+    kinds_by_name,
   }
 }
 
@@ -78,7 +86,7 @@ pub fn Mixing.count(self, source: Text?, target: Text?) -> Int fails Problem {
 
 fn Mixing.kind_of(self, label: Text?) -> Int? fails Problem {
   name = try label
-  @categories.find(name) else fail :unknown_category(name)
+  @kinds_by_name.get(name) else fail :unknown_category(name)
 }
 
 fn Mixing.count_kinds(self, source: Int?, target: Int?) -> Int {
