@@ -89,9 +89,18 @@ pub fn Categorized.test_assortativity<E>(
   below: fn(Int) -> Int fails E,
 ) -> ShuffleTest fails Problem | E uses nothing {
   claim if succeeds { result.scores.size + result.undefined_rounds == rounds }
+  claim if succeeds { identical(result.observed, @assortativity()) }
+  claim if succeeds {
+    (result.undefined_rounds == 0 or @is_shuffled_score(none))
+      and every score in result.scores { @is_shuffled_score(score) }
+  }
 
   var outcome = ShuffleTest { observed: @assortativity() }, network = copy self
   for _ in 0..rounds {
+    invariant network.is_arrangement_of(self)
+    invariant every score in outcome.scores { @is_shuffled_score(score) }
+    invariant outcome.undefined_rounds == 0 or @is_shuffled_score(none)
+
     network.shuffle(below)
     outcome.record(network.assortativity())
   }
@@ -106,9 +115,18 @@ pub fn Measured.test_assortativity<E>(
   below: fn(Int) -> Int fails E,
 ) -> ShuffleTest fails Problem | E uses nothing {
   claim if succeeds { result.scores.size + result.undefined_rounds == rounds }
+  claim if succeeds { identical(result.observed, @assortativity()) }
+  claim if succeeds {
+    (result.undefined_rounds == 0 or @is_shuffled_score(none))
+      and every score in result.scores { @is_shuffled_score(score) }
+  }
 
   var outcome = ShuffleTest { observed: @assortativity() }, network = copy self
   for _ in 0..rounds {
+    invariant network.is_arrangement_of(self)
+    invariant every score in outcome.scores { @is_shuffled_score(score) }
+    invariant outcome.undefined_rounds == 0 or @is_shuffled_score(none)
+
     network.shuffle(below)
     outcome.record(network.assortativity())
   }
@@ -183,6 +201,7 @@ fn tests_by_role(observed: RoleCounts) -> Map<Role, ShuffleTest> {
     result.get(role) is some(outcome)
       and identical(outcome.observed, some(F64(observed.of_role(role))))
       and outcome.scores.is_empty()
+      and outcome.undefined_rounds == 0
   }
 
   Map.of(Role.all, role => (role, ShuffleTest { observed: F64(observed.of_role(role)) }))
@@ -193,6 +212,7 @@ fn record_by_role(edit outcomes: Map<Role, ShuffleTest>, counts: RoleCounts) {
     if (old outcomes).get(role) is some(before) {
       outcomes.get(role) is some(after)
         and identical(after.observed, before.observed)
+        and after.undefined_rounds == before.undefined_rounds
         and identical(after.scores, before.scores + [F64(counts.of_role(role))])
     }
   }
@@ -215,6 +235,7 @@ spec fn Categorized.are_tests_of_credit(
       and outcome.observed is some(observed)
       and @is_credit(observed, broker, role)
       and outcome.scores.size == rounds
+      and outcome.undefined_rounds == 0
       and every score in outcome.scores { @is_shuffled_credit(score, broker, role) }
   }
 }
@@ -235,4 +256,21 @@ spec fn Categorized.is_arrangement_of(self, real: Categorized) -> Bool {
   identical(@graph, real.graph)
     and @categories == real.categories
     and is_shuffle_of(@kinds, real.kinds)
+}
+
+spec fn Measured.is_arrangement_of(self, real: Measured) -> Bool {
+  identical(@graph, real.graph) and is_shuffle_of(@values, real.values)
+}
+
+// Some shuffle really has this score, where none is an undefined one.
+spec fn Categorized.is_shuffled_score(self, score: F64?) -> Bool {
+  any other: Categorized {
+    other.is_arrangement_of(self) and identical(other.assortativity(), score)
+  }
+}
+
+spec fn Measured.is_shuffled_score(self, score: F64?) -> Bool {
+  any other: Measured {
+    other.is_arrangement_of(self) and identical(other.assortativity(), score)
+  }
 }
