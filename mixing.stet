@@ -18,7 +18,15 @@ pub type Mixing {
   kinds_by_name: Map<Text, Int>,
 }
   claim every kind, name in @categories { @kinds_by_name.get(name) == kind }
-  claim every name, _ in @kinds_by_name { @categories.has(name) }
+  claim every name, kind in @kinds_by_name {
+    0 <= kind < @categories.size and @categories[kind] == name
+  }
+  claim every cell, edges in @counts { edges > 0 and cell == cell_of(@direction, cell.0, cell.1) }
+  claim every cell, _ in @counts {
+    every end in [cell.0, cell.1] {
+      if end is some(kind) { 0 <= kind < @categories.size }
+    }
+  }
 
 // One cell of the table. An unlabeled end is none.
 pub data Link { source: Text?, target: Text?, edges: Int }
@@ -50,7 +58,12 @@ pub fn Categorized.mixing(self) -> Mixing {
   claim result.categories == @categories and result.direction == @graph.direction
 
   var counts = Map<Cell, Int>(), labeled_edges = 0, unlabeled_edges = 0
-  for (source, target) in @graph.edges {
+  for at, (source, target) in @graph.edges {
+    invariant every from: Int?, to: Int? {
+      (counts.get(cell_of(@graph.direction, from, to)) else 0)
+        == @graph.edges[..at].count(edge => @joins(edge, from, to))
+    }
+
     counts.get_or_insert(cell_of(@graph.direction, @kinds[source], @kinds[target]), 0) += 1
     if @kinds[source] is not none and @kinds[target] is not none {
       labeled_edges += 1
@@ -95,6 +108,13 @@ fn Mixing.count_kinds(self, source: Int?, target: Int?) -> Int {
 
 // Lists the cells that have edges, row by row. Every edge is in exactly one of them.
 pub fn Mixing.links(self) -> List<Link> {
+  claim result.sum(link => link.edges) == @counts.values().sum()
+  claim every link in result {
+    link.edges > 0 and link.edges == @count(link.source, link.target)
+  }
+
+  claim result.all_distinct(link => (link.source, link.target))
+
   last = @categories.size
   @counts.entry_list()
     .sorted_by(entry => (entry.key.0 else last, entry.key.1 else last))

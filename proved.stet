@@ -13,6 +13,11 @@ pub proof fn counts_by_name_are_right(network: Categorized, a: Int, b: Int) {
     })
 }
 
+// The list of links loses no edge and invents none.
+pub proof fn links_add_up_to_the_edges(network: Categorized) {
+  claim network.mixing().links().sum(link => link.edges) == network.graph.edges.size
+}
+
 // A node gets no credit if everyone who links to it also links directly to everyone it links to.
 pub proof fn a_bypassed_node_gets_no_credit(network: Categorized, node: Int, role: Role) {
   require network.graph.direction is :directed, 0 <= node < network.graph.node_count
