@@ -2,8 +2,8 @@
 //
 // A hub with 100,000 neighbors has ten billion paths. So all the two-step paths through a node are
 // counted from the kinds of its neighbors, and those that aren't open are then taken away one by
-// one. That takes about as long as finding the graph's triangles. proofs/brokerage.stet says why
-// it's right.
+// one. That takes about as long as searching the graph for triangles, even if it has none.
+// proofs/brokerage.stet says why it's right.
 
 part of wholinks
 

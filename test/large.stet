@@ -63,8 +63,18 @@ fn complete(node_count: Size) {
   confirm("paths", timed("  brokerage", () => kinds.total_brokerage()).total() == 0)
 }
 
+// Every path is open, but finding that out is as much work as if they were closed.
+fn two_sided(side: Size) {
+  Console.print("Two fully linked sides of {side} nodes")
+  edges = List.filled_by(side * side, at => (at / side, side + at % side))
+  kinds = Categorized.new(Graph.new(:undirected, 2 * side, edges), labels(2 * side, 10))
+  paths = timed("  brokerage", () => kinds.total_brokerage()).total()
+  confirm("paths", paths == 2 * side * side * (side - 1))
+}
+
 fn main() {
   sparse(1_000_000)
   star(1_000_000)
   complete(1000)
+  two_sided(1000)
 }
