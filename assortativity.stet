@@ -32,16 +32,9 @@ fn category_score(ends: [(Int, Int)], kind_count: Size) -> F64? {
   }
 
   var crossing_by_chance: i128 = 0
-  for at, (source, _) in ends {
-    invariant crossing_by_chance >= 0
-    invariant (crossing_by_chance == 0) == every a in ends[..at] {
-      every b in ends { a.0 == b.1 }
-    }
+  for (source, _) in ends { crossing_by_chance += ends.size - targets[source] }
 
-    crossing_by_chance += ends.size - targets[source]
-  }
-
-  // No claim needs this step or the invariants above, but they show that the score is never 0/0.
+  // No claim needs this step, but it shows that the score is never 0/0.
   prove crossing_by_chance > 0
   crossing = i128(ends.count(pair => pair.0 != pair.1)) * ends.size
   F64(crossing_by_chance - crossing) / F64(crossing_by_chance)

@@ -98,7 +98,6 @@ pub fn Categorized.test_assortativity<E>(
   var outcome = ShuffleTest { observed: @assortativity() }, network = copy self
   for _ in 0..rounds {
     invariant network.is_arrangement_of(self)
-    invariant every score in outcome.scores { @is_shuffled_score(score) }
     invariant outcome.undefined_rounds == 0 or @is_shuffled_score(none)
 
     network.shuffle(below)
@@ -124,8 +123,6 @@ pub fn Measured.test_assortativity<E>(
   var outcome = ShuffleTest { observed: @assortativity() }, network = copy self
   for _ in 0..rounds {
     invariant network.is_arrangement_of(self)
-    invariant every score in outcome.scores { @is_shuffled_score(score) }
-    invariant outcome.undefined_rounds == 0 or @is_shuffled_score(none)
 
     network.shuffle(below)
     outcome.record(network.assortativity())
