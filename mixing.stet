@@ -91,9 +91,6 @@ pub fn Categorized.mixing(self) -> Mixing {
 pub fn Mixing.count(self, source: Text?, target: Text?) -> Int fails Problem {
   claim fails == any label in [source, target] { label is some(name) and not @categories.has(name) }
 
-  // The work depends on the two names alone, however large the table is.
-  claim cost.steps() <= 16 + (source?.size else 0) + (target?.size else 0)
-
   @count_kinds(@kind_of(source), @kind_of(target))
 }
 

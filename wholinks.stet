@@ -3,7 +3,6 @@
 
 pub module
 
-import cost
 import math
 import unicode
 
