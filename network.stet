@@ -9,12 +9,17 @@ pub type Graph {
   pub readonly direction: Direction,
   pub readonly node_count: Size,
   pub readonly edges: List<(Int, Int)>,
+  // Each edge's weight, or none in a graph that was made without weights.
+  weights: List<F64>? = none,
   // For each node, the other nodes that it links to and that link to it, sorted and without
   // repeats.
   successors: List<List<Int>>,
   predecessors: List<List<Int>>,
 }
   claim every edge in @edges { 0 <= edge.0 < @node_count and 0 <= edge.1 < @node_count }
+  claim if @weights is some(weights) {
+    weights.size == @edges.size and every weight in weights { is_weight(weight) }
+  }
   claim @successors.size == @node_count and @predecessors.size == @node_count
   claim every node in 0..@node_count {
     is_rising(@successors[node]) and is_rising(@predecessors[node])
@@ -33,6 +38,10 @@ pub fn Graph.new(direction: Direction, node_count: Size, edges: [(Int, Int)]) ->
   claim succeeds == every edge in edges { 0 <= edge.0 < node_count and 0 <= edge.1 < node_count }
   claim if succeeds {
     result.direction == direction and result.node_count == node_count and result.edges == edges
+  }
+
+  claim if succeeds {
+    every edge in 0..edges.size { result.weight(edge) == 1.0 }
   }
 
   for at, (source, target) in edges {
@@ -110,6 +119,10 @@ pub fn Graph.from_names(direction: Direction, names: [Text], edges: [(Text, Text
     }
   }
 
+  claim if succeeds {
+    every edge in 0..edges.size { result.weight(edge) == 1.0 }
+  }
+
   var nodes = Map<Text, Int>()
   for node, name in names {
     invariant every known, at in nodes { 0 <= at < node and names[at] == known }
@@ -148,16 +161,17 @@ fn Graph.labeled_ends<T: Plain>(self, labels: [T?]) -> List<(T, T)> {
     }
   }
 
-  // Each edge has the same weight in a score, even a loop or a repeat.
+  // Each edge gives the same number of pairs, even a loop or a repeat.
   claim every from: T, to: T {
     result.count(pair => identical(pair, (from, to)))
-      == weight(@direction, @edges, labels, from, to)
+      == pair_count(@direction, @edges, labels, from, to)
   }
 
   var ends = List<(T, T)>()
   for at, (source, target) in @edges {
     invariant every a: T, b: T {
-      ends.count(pair => identical(pair, (a, b))) == weight(@direction, @edges[..at], labels, a, b)
+      ends.count(pair => identical(pair, (a, b)))
+        == pair_count(@direction, @edges[..at], labels, a, b)
     }
 
     from = labels[source] else continue
@@ -192,7 +206,7 @@ spec fn Graph.lacks_variation<T: Exact + Equal>(self, labels: [T?]) -> Bool {
 }
 
 // How often the edges lead from one label to another. An undirected edge leads both ways.
-spec fn weight<T: Exact>(
+spec fn pair_count<T: Exact>(
   direction: Direction,
   edges: [(Int, Int)],
   labels: [T?],

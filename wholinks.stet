@@ -6,7 +6,16 @@ pub module
 import math
 import unicode
 
-part network, categories, mixing, assortativity, numbers, paths, brokerage, shuffling, chance
+part network
+part weights
+part categories
+part mixing
+part assortativity
+part numbers
+part paths
+part brokerage
+part shuffling
+part chance
 part proofs/brokerage, proofs/chance
 
 // Why some input was refused. Edges and nodes are numbered from 0, in the order they were given.
@@ -14,6 +23,7 @@ pub type Problem =
   | node_out_of_range(edge: Int, node: Int)
   | unknown_name(edge: Int, name: Text)
   | repeated_name(Text)
+  | bad_weight(edge: Int)
   | wrong_label_count(nodes: Int, labels: Int)
   | not_finite(node: Int)
   | unknown_category(Text)
@@ -25,6 +35,7 @@ Problem is Shown {
       :node_out_of_range(edge, node) => "edge {edge} uses node {node}, which isn't in the graph"
       :unknown_name(edge, name) => "edge {edge} uses the name \"{name}\", which no node has"
       :repeated_name(name) => "two nodes are named \"{name}\""
+      :bad_weight(edge) => "edge {edge} has a weight that isn't from 1e-100 to 1e100"
       :wrong_label_count(nodes, labels) => "the graph has {nodes} nodes, but got {labels} labels"
       :not_finite(node) => "node {node} has a number that isn't finite"
       :unknown_category(name) => "no node has the category \"{name}\""

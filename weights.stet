@@ -1,0 +1,69 @@
+// The amounts on a graph's edges.
+
+part of wholinks
+
+// Within these limits, no total of weights or product of two totals overflows or vanishes.
+fn is_weight(number: F64) -> Bool { 1e-100 <= number <= 1e100 }
+
+// Makes a graph from `(source, target, weight)` triples. A weight is from 1e-100 to 1e100.
+pub fn Graph.weighted(direction: Direction, node_count: Size, edges: [(Int, Int, F64)]) -> Graph
+    fails Problem {
+  claim succeeds == every edge in edges {
+    0 <= edge.0 < node_count and 0 <= edge.1 < node_count and 1e-100 <= edge.2 <= 1e100
+  }
+
+  claim if succeeds {
+    result.direction == direction and result.node_count == node_count
+  }
+
+  claim if succeeds {
+    result.edges.size == edges.size and every at, edge in edges {
+      result.edges[at] == (edge.0, edge.1) and result.weight(at) == edge.2
+    }
+  }
+
+  Graph.new(direction, node_count, edges.map(edge => (edge.0, edge.1)))
+    .with_weights(edges.map(edge => edge.2))
+}
+
+// Does the same for edges that refer to nodes by name, as in `Graph.from_names`.
+pub fn Graph.weighted_from_names(
+  direction: Direction,
+  names: [Text],
+  edges: [(Text, Text, F64)],
+) -> Graph fails Problem {
+  claim succeeds
+    == (names.all_distinct(name => name) and every edge in edges {
+      names.has(edge.0) and names.has(edge.1) and 1e-100 <= edge.2 <= 1e100
+    })
+
+  claim if succeeds {
+    result.direction == direction and result.node_count == names.size
+  }
+
+  claim if succeeds {
+    result.edges.size == edges.size and every at, edge in result.edges {
+      names[edge.0] == edges[at].0
+        and names[edge.1] == edges[at].1
+        and result.weight(at) == edges[at].2
+    }
+  }
+
+  Graph.from_names(direction, names, edges.map(edge => (edge.0, edge.1)))
+    .with_weights(edges.map(edge => edge.2))
+}
+
+fn Graph.with_weights(take self, take weights: List<F64>) -> Graph fails Problem {
+  require weights.size == @edges.size
+
+  if weights.find_where(weight => not is_weight(weight)) is some(edge) { fail :bad_weight(edge) }
+  @weights = weights
+  self
+}
+
+// Returns the weight of `edges[edge]`, which is 1 in a graph that was made without weights.
+pub fn Graph.weight(self, edge: Int) -> F64 {
+  require 0 <= edge < @edges.size
+
+  if @weights is some(weights) { weights[edge] } else { 1.0 }
+}
