@@ -5,7 +5,8 @@ part of wholinks
 // The kinds at an edge's two ends, with none for an unlabeled end.
 type Cell = (Int?, Int?)
 
-// Counts the edges between each pair of categories. Only the cells that have edges take up room.
+// Counts the edges between each pair of categories, and adds up their weights. Every total is the
+// exact sum, rounded once. Only the cells that have edges take up room.
 pub type Mixing {
   pub readonly direction: Direction,
   pub readonly categories: List<Text>,
@@ -13,7 +14,12 @@ pub type Mixing {
   pub readonly labeled_edges: Int,
   // The number of edges that have an unlabeled node at one end or both.
   pub readonly unlabeled_edges: Int,
+  // The total weights of those two sets of edges.
+  pub readonly labeled_weight: F64,
+  pub readonly unlabeled_weight: F64,
   counts: Map<Cell, Int>,
+  // Each cell's total weight, or none if the graph has no weights and its count will do.
+  weights: Map<Cell, F64>?,
   // Each category's position in `categories`.
   kinds_by_name: Map<Text, Int>,
 }
@@ -29,7 +35,7 @@ pub type Mixing {
   }
 
 // One cell of the table. An unlabeled end is none.
-pub data Link { source: Text?, target: Text?, edges: Int }
+pub data Link { source: Text?, target: Text?, edges: Int, weight: F64 }
 
 // An undirected edge gets the same cell whichever way round it was given.
 fn cell_of(direction: Direction, source: Int?, target: Int?) -> Cell {
@@ -80,9 +86,41 @@ pub fn Categorized.mixing(self) -> Mixing {
     categories: @categories,
     labeled_edges,
     unlabeled_edges,
+    labeled_weight: @weight_by_labeling(true) else F64(labeled_edges),
+    unlabeled_weight: @weight_by_labeling(false) else F64(unlabeled_edges),
     counts,
+    weights: @weights_by_cell(),
     kinds_by_name,
   }
+}
+
+// Adds up the edges that are labeled at both ends, or else the others, if the graph has weights.
+// Adding up their cells would round twice.
+fn Categorized.weight_by_labeling(self, is_labeled: Bool) -> F64? {
+  weights = try @graph.weights
+  var chosen = List<F64>()
+  for at, (source, target) in @graph.edges {
+    if (@kinds[source] is not none and @kinds[target] is not none) == is_labeled {
+      chosen.push(weights[at])
+    }
+  }
+
+  math.exact_sum(chosen)
+}
+
+// Each cell's weights are listed first, since a running exact sum takes 552 bytes, and there may be
+// as many cells as edges.
+fn Categorized.weights_by_cell(self) -> Map<Cell, F64>? {
+  weights = try @graph.weights
+  var lists = Map<Cell, List<F64>>()
+  for at, (source, target) in @graph.edges {
+    cell = cell_of(@graph.direction, @kinds[source], @kinds[target])
+    lists.get_or_insert(cell, []).push(weights[at])
+  }
+
+  var totals = Map<Cell, F64>()
+  for cell, list in lists { totals[cell] = math.exact_sum(list) }
+  totals
 }
 
 // Returns the number of edges from one category to another, where none stands for unlabeled nodes.
@@ -94,6 +132,15 @@ pub fn Mixing.count(self, source: Text?, target: Text?) -> Int fails Problem {
   @count_kinds(@kind_of(source), @kind_of(target))
 }
 
+// Returns the total weight of the edges that `count` counts, which is 0 if there are none.
+pub fn Mixing.weight(self, source: Text?, target: Text?) -> F64 fails Problem {
+  claim fails == any label in [source, target] { label is some(name) and not @categories.has(name) }
+
+  from = @kind_of(source)
+  to = @kind_of(target)
+  @weigh_cell(cell_of(@direction, from, to), @count_kinds(from, to))
+}
+
 fn Mixing.kind_of(self, label: Text?) -> Int? fails Problem {
   name = try label
   @kinds_by_name.get(name) else fail :unknown_category(name)
@@ -101,6 +148,10 @@ fn Mixing.kind_of(self, label: Text?) -> Int? fails Problem {
 
 fn Mixing.count_kinds(self, source: Int?, target: Int?) -> Int {
   @counts.get(cell_of(@direction, source, target)) else 0
+}
+
+fn Mixing.weigh_cell(self, cell: Cell, edges: Int) -> F64 {
+  if edges > 0 and @weights is some(weights) { weights[cell] } else { F64(edges) }
 }
 
 // Lists the cells that have edges, row by row. Every edge is in exactly one of them.
@@ -119,6 +170,7 @@ pub fn Mixing.links(self) -> List<Link> {
       source: entry.key.0.map(kind => @categories[kind]),
       target: entry.key.1.map(kind => @categories[kind]),
       edges: entry.value,
+      weight: @weigh_cell(entry.key, entry.value),
     })
 }
 

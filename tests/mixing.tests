@@ -71,9 +71,9 @@ test "the printed table shows every edge once, under its own names" (sample: Sam
 test "links come row by row, with unlabeled ends last" {
   mixing = lettered(:undirected, ".ba", [(0, 2), (2, 1), (1, 1), (1, 2)]).mixing()
   expect mixing.links() == [
-    Link { source: "b", target: "b", edges: 1 },
-    Link { source: "b", target: "a", edges: 2 },
-    Link { source: "a", target: none, edges: 1 },
+    Link { source: "b", target: "b", edges: 1, weight: 1.0 },
+    Link { source: "b", target: "a", edges: 2, weight: 2.0 },
+    Link { source: "a", target: none, edges: 1, weight: 1.0 },
   ]
 }
 
@@ -88,6 +88,8 @@ test "a misspelled category isn't mistaken for one with no links" {
   mixing = lettered(:directed, "ab", []).mixing()
   expect mixing.count("a", "b") == 0
   expect mixing.count("a", "B") fails :unknown_category("B")
+  expect mixing.weight("a", "b") == 0.0
+  expect mixing.weight("a", "B") fails :unknown_category("B")
 }
 
 test "every edge is in its own cell and no other" (sample: Sample) {

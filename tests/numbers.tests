@@ -1,6 +1,6 @@
 import big { Integer }
 import wholinks { Direction, Graph, Measured }
-import ./samples { Sample, karate_edges, node_count }
+import ./samples { Sample, exactly, karate_edges, node_count }
 
 fn measured(direction: Direction, values: [F64?], edges: [(Int, Int)]) -> Measured {
   Measured.new(Graph.new(direction, values.size, edges), values)
@@ -44,13 +44,6 @@ test "numbers can be grouped for a table" {
   sizes = measured(:directed, [40.0, 2.0, 0.5, none], [(0, 1), (0, 2), (1, 3)])
   mixing = sizes.grouped(kg => if kg < 10.0 { "small" } else { "large" }).mixing()
   expect mixing.count("large", "small") == 2 and mixing.count("small", none) == 1
-}
-
-// Every finite float is a whole number of 2^-1074.
-fn exactly(x: F64) -> Integer {
-  (fraction, exponent) = x.frexp()
-  digits = Integer.from_float(fraction.ldexp(53)) else panic("the number is finite")
-  digits.shl(exponent + 1074)
 }
 
 // Returns n * sum(x * y) - sum(x) * sum(y).

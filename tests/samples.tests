@@ -1,5 +1,6 @@
 // Small graphs for the other tests. There are few nodes and labels, so that loops, repeated edges
 // and ties are common.
+import big { Integer }
 import wholinks { Categorized, Direction, Graph }
 
 pub const node_count = 6
@@ -16,11 +17,105 @@ pub fn Sample.labels(self) -> List<Text?> { @colors.map(color => color.map(it =>
 
 pub fn Sample.categorized(self) -> Categorized { Categorized.new(@graph(), @labels()) }
 
-// Makes a graph with a node for each letter, which is its category. A dot is an unlabeled node.
+// Most weights are near a limit or near 1, so that some edges swamp others and some don't.
+pub type Scale = lightest | one | two_to_the_53 | heaviest | power_of_ten(Power)
+pub type Power = Int where -99 <= it <= 99
+pub data Weight { scale: Scale, step: u8 }
+
+pub fn Weight.value(self) -> F64 {
+  factor = 1.0 + F64(@step) / 100.0
+  match @scale {
+    :lightest => 1e-100 * factor
+    :one => factor
+    :two_to_the_53 => factor.ldexp(53)
+    :heaviest => 1e100 / factor
+    :power_of_ten(power) => F64.from_decimal(1, power) * factor
+  }
+}
+
+pub data WeightedSample {
+  direction: Direction,
+  edges: List<(Node, Node, Weight)>,
+  colors: [Color?; node_count],
+}
+
+pub fn WeightedSample.unweighted(self) -> Sample {
+  Sample { direction: @direction, edges: @edges.map(edge => (edge.0, edge.1)), colors: @colors }
+}
+
+pub fn WeightedSample.triples(self) -> List<(Int, Int, F64)> {
+  @edges.map(((source, target, weight)) => (Int(source), Int(target), weight.value()))
+}
+
+pub fn WeightedSample.graph(self) -> Graph { Graph.weighted(@direction, node_count, @triples()) }
+
+pub fn WeightedSample.categorized(self) -> Categorized {
+  Categorized.new(@graph(), @unweighted().labels())
+}
+
+// Gives the same edges weights from 1 to 4, and then as that many repeats without weights.
+pub fn WeightedSample.whole_and_repeated(self) -> (Categorized, Categorized) {
+  var whole = List<(Int, Int, F64)>(), repeated = List<(Int, Int)>()
+  for (source, target, weight) in @edges {
+    times = 1 + Int(weight.step) % 4
+    whole.push((source, target, F64(times)))
+    repeated.grow_by(times, (source, target))
+  }
+
+  labels = @unweighted().labels()
+  (
+    Categorized.new(Graph.weighted(@direction, node_count, whole), labels),
+    Categorized.new(Graph.new(@direction, node_count, repeated), labels),
+  )
+}
+
+// Every finite float is a whole number of 2^-1074.
+pub fn exactly(x: F64) -> Integer {
+  (fraction, exponent) = x.frexp()
+  digits = Integer.from_float(fraction.ldexp(53)) else panic("the number is finite")
+  digits.shl(exponent + 1074)
+}
+
+// Adds up the edges' weights as whole numbers, and rounds once.
+pub fn total_weight(edges: [(Int, Int, F64)]) -> F64 {
+  var total = Integer.from_int(0)
+  for (_, _, weight) in edges { total = total.add(exactly(weight)) }
+  total.divide_to_float(exactly(1.0)) else panic("the total is finite")
+}
+
+// Each letter is a node's category, and a dot is an unlabeled node.
+fn labels_of(letters: Str) -> List<Text?> {
+  letters.char_list().map(letter => if letter == '.' { none } else { some("{letter}") })
+}
+
 pub fn lettered(direction: Direction, letters: Str, edges: [(Int, Int)]) -> Categorized {
-  labels: List<Text?> =
-    letters.char_list().map(letter => if letter == '.' { none } else { some("{letter}") })
-  Categorized.new(Graph.new(direction, labels.size, edges), labels)
+  Categorized.new(Graph.new(direction, letters.size, edges), labels_of(letters))
+}
+
+pub fn weighted(direction: Direction, letters: Str, edges: [(Int, Int, F64)]) -> Categorized {
+  Categorized.new(Graph.weighted(direction, letters.size, edges), labels_of(letters))
+}
+
+// Five journals, and how often they cite each other.
+pub const journal_fields: List<Text?> = ["biology", "biology", "physics", "physics", none]
+
+pub const citations: List<(Int, Int, F64)> = [
+  (0, 1, 90.0),
+  (1, 0, 60.0),
+  (2, 3, 40.0),
+  (0, 2, 2.0),
+  (1, 3, 3.0),
+  (3, 0, 5.0),
+  (4, 0, 7.5),
+]
+
+pub fn journals(edges: [(Int, Int, F64)]) -> Categorized {
+  Categorized.new(Graph.weighted(:directed, 5, edges), journal_fields)
+}
+
+// An undirected graph with loops, and an edge that's given each way round.
+pub fn loops_and_repeats() -> Categorized {
+  weighted(:undirected, "aab", [(0, 0, 1.5), (0, 1, 0.25), (1, 2, 0.5), (2, 1, 0.25), (2, 2, 2.0)])
 }
 
 // Zachary's karate club (1977), and the side that each member took when it split.
