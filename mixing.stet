@@ -174,28 +174,55 @@ pub fn Mixing.links(self) -> List<Link> {
     })
 }
 
-// Prints sources as rows and targets as columns. An undirected table is left blank below its
-// diagonal, so that the printed numbers add up to the number of edges.
+// Prints each cell's number of edges.
 pub Mixing is Shown {
   fn text(self) -> Text {
-    var kinds = List.filled_by(@categories.size, kind => some(kind)), names = copy @categories
-    if @unlabeled_edges > 0 {
-      kinds.push(none)
-      names.push("(unlabeled)")
-    }
-
-    var rows: List<List<Text>> = [[""] + names]
-    for row, source in kinds {
-      rows.push(
-        [names[row]] + kinds.map(target => {
-          is_mirrored = @direction is :undirected and comes_before(target, source)
-          if is_mirrored { "" } else { "{@count_kinds(source, target)}" }
-        })
-      )
-    }
-
-    unicode.format_table(rows, [unicode.Align.left] + List.filled(kinds.size, unicode.Align.right))
+    @laid_out((source, target) => "{@count_kinds(source, target)}")
   }
+}
+
+// Returns the printed table with each cell's weight in place of its count. A cell with no edges
+// shows "-", so that a light one doesn't look empty.
+pub fn Mixing.weights_text(self, decimals: Size) -> Text {
+  @laid_out((source, target) => {
+    edges = @count_kinds(source, target)
+    if edges == 0 { return "-" }
+    with_decimals(@weigh_cell(cell_of(@direction, source, target), edges), decimals)
+  })
+}
+
+// Puts sources in rows and targets in columns. An undirected table is left blank below its
+// diagonal, so that each edge is shown once.
+fn Mixing.laid_out(self, cell_text: fn(Int?, Int?) -> Text) -> Text {
+  var kinds = List.filled_by(@categories.size, kind => some(kind)), names = copy @categories
+  if @unlabeled_edges > 0 {
+    kinds.push(none)
+    names.push("(unlabeled)")
+  }
+
+  var rows: List<List<Text>> = [[""] + names]
+  for row, source in kinds {
+    rows.push(
+      [names[row]] + kinds.map(target => {
+        is_mirrored = @direction is :undirected and comes_before(target, source)
+        if is_mirrored { "" } else { cell_text(source, target) }
+      })
+    )
+  }
+
+  unicode.format_table(rows, [unicode.Align.left] + List.filled(kinds.size, unicode.Align.right))
+}
+
+// `to_fixed` stops at 100 decimals, which is where the digits of the lightest weights begin.
+fn with_decimals(weight: F64, decimals: Size) -> Text {
+  if decimals <= 100 { return weight.to_fixed(decimals) }
+
+  // A weight is a whole number of 2^-400, and this rounds a tie up, as `to_fixed` does.
+  units = Integer.from_float(weight.ldexp(400)) else panic("a total of weights is finite")
+  halves = units.mul(Integer.from_int(10).pow(decimals)).shr(399)
+  digits = halves.add_int(1).shr(1).decimal().pad_start(decimals + 1, '0')
+  point = digits.size - decimals
+  "{digits[..point]}.{digits[point..]}"
 }
 
 // The claims above are written in terms of these definitions.

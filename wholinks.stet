@@ -3,6 +3,7 @@
 
 pub module
 
+import big { Integer }
 import math
 import unicode
 

@@ -1,6 +1,7 @@
 import wholinks { Categorized, Graph, Link }
 import ./samples {
-  WeightedSample, citations, journal_fields, journals, loops_and_repeats, total_weight, weighted,
+  WeightedSample, citations, journal_fields, journals, lettered, loops_and_repeats, total_weight,
+  weighted,
 }
 
 fn journals_by_name() -> Categorized {
@@ -89,4 +90,55 @@ test "whole weights fill the table as repeated edges do" (sample: WeightedSample
 
 test "weights don't change the printed counts" (sample: WeightedSample) {
   expect "{sample.categorized().mixing()}" == "{sample.unweighted().categorized().mixing()}"
+}
+
+test "the journals' weights are printed with a dash for each empty cell" {
+  expect journals(citations).mixing().weights_text(1) == """
+                 biology  physics  (unlabeled)
+    biology        150.0      5.0            -
+    physics          5.0     40.0            -
+    (unlabeled)      7.5        -            -
+
+    """
+}
+
+test "an undirected table shows each weight once, and a light cell isn't a dash" {
+  expect weighted(:undirected, "abc", [(1, 0, 0.001), (2, 2, 2.125)]).mixing().weights_text(2)
+    == """
+         a     b     c
+      a  -  0.00     -
+      b        -     -
+      c           2.13
+
+      """
+}
+
+test "without weights, the printed weights are the counts" {
+  expect lettered(:directed, "ab", [(0, 1), (0, 1)]).mixing().weights_text(0)
+    == "   a  b\na  -  2\nb  -  -\n"
+}
+
+fn printed(weight: F64, decimals: Size) -> Text {
+  text = weighted(:directed, "a", [(0, 0, weight)]).mixing().weights_text(decimals)
+  text.words().last() else panic("the table has a cell")
+}
+
+test "there can be enough decimals for the lightest weights" {
+  zeros = "0".repeat(99)
+  expect printed(1e-100, 100) == "0.{zeros}1"
+  expect printed(1.5e-100, 101) == "0.{zeros}15"
+  expect printed(9.96e-100, 101) == "0.{zeros[1..]}100"
+  expect printed(1e-100, 120) == "0.{zeros}100000000000000001999"
+}
+
+test "a tie is rounded up, however many decimals there are" {
+  decimals = each(2, 100, 101, 300)
+
+  // This has one decimal too many, and ends in 25.
+  expect printed(F64.ldexp(1.0, -decimals - 1), decimals).ends_with("3")
+}
+
+test "more decimals only add zeros to a weight that's already exact" {
+  weight = each(7.5, 0.1, 1e100)
+  expect printed(weight, 1000) == printed(weight, 100) + "0".repeat(900)
 }
