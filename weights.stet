@@ -67,3 +67,18 @@ pub fn Graph.weight(self, edge: Int) -> F64 {
 
   if @weights is some(weights) { weights[edge] } else { 1.0 }
 }
+
+// Returns the weight of each pair that `labeled_ends` gives, or none if the graph has no weights.
+fn Graph.labeled_weights<T: Plain>(self, labels: [T?]) -> List<F64>? {
+  require labels.size == @node_count
+
+  weights = try @weights
+  var kept = List<F64>()
+  for at, (source, target) in @edges {
+    if labels[source] is none or labels[target] is none { continue }
+    kept.push(weights[at])
+    if @direction is :undirected { kept.push(weights[at]) }
+  }
+
+  kept
+}

@@ -1,4 +1,8 @@
-import ./samples { Sample, karate_edges, karate_sides, lettered }
+import big { Integer }
+import ./samples {
+  Sample, WeightedSample, citations, exactly, journals, karate_edges, karate_sides, lettered,
+  loops_and_repeats, weighted,
+}
 
 test "links within categories score 1, and links between two score -1" {
   expect lettered(:undirected, "aabb", [(0, 1), (2, 3)]).assortativity() == 1.0
@@ -59,4 +63,73 @@ test "the score is Newman's formula on the table's shares" (sample: Sample) {
 
   expected = (within - by_chance) / (1.0 - by_chance)
   expect actual is some(score) and score.is_near(expected, 1e-12) and -1.0 <= score <= 1.0
+}
+
+test "the journals' weights show a pattern that their edges hide" {
+  expect journals(citations).assortativity()?.to_fixed(9) == "0.856630824"
+  expect lettered(:directed, "bbpp.", citations.map(edge => (edge.0, edge.1))).assortativity()
+    == 0.0
+}
+
+test "neither the unit of the weights nor an edge with an unlabeled end changes the score" {
+  edges =
+    each(citations.map(edge => (edge.0, edge.1, edge.2 * 0.001)), citations[..6] + [(4, 0, 1e100)])
+  expect journals(edges).assortativity()?.to_fixed(9) == "0.856630824"
+}
+
+test "an undirected graph's loops and repeats count by their weights" {
+  expect loops_and_repeats().assortativity()?.to_fixed(9) == "0.665634675"
+}
+
+test "the lightest edges still count beside the heaviest" {
+  edges = [(0, 0, 1e100), (0, 1, 1e-100), (1, 1, 3e-100), (1, 0, 1e-100)]
+  expect weighted(:directed, "ab", edges).assortativity()?.to_fixed(9) == "0.750000000"
+  expect weighted(:directed, "ab", edges[..2]).assortativity() is none
+}
+
+test "rounding never takes a weighted score past -1" (steps: List<u8>) {
+  edges = (steps + [0]).map(step => (0, 1, 0.1 + F64(step) / 7.0))
+  expect weighted(:undirected, "ab", edges).assortativity() is some(score)
+    and -1.0 <= score <= -1.0 + 1e-14
+}
+
+// Newman's formula, with no rounding until the end.
+fn exact_score(sample: WeightedSample) -> F64? {
+  zero = Integer.from_int(0)
+  var rows = List.filled(3, zero), columns = List.filled(3, zero), within = zero, total = zero
+  for (source, target, weight) in sample.arcs() {
+    from = Int(sample.colors[source] else continue)
+    to = Int(sample.colors[target] else continue)
+    rows[from] = rows[from].add(exactly(weight))
+    columns[to] = columns[to].add(exactly(weight))
+    total = total.add(exactly(weight))
+    if from == to { within = within.add(exactly(weight)) }
+  }
+
+  var by_chance = zero
+  for kind in 0..3 { by_chance = by_chance.add(rows[kind].mul(columns[kind])) }
+  within.mul(total).sub(by_chance).divide_to_float(total.mul(total).sub(by_chance))
+}
+
+test "the weighted score is Newman's, and is undefined just when the plain one is" (
+  sample: WeightedSample,
+) {
+  actual = sample.categorized().assortativity()
+  if sample.unweighted().categorized().assortativity() is none {
+    expect actual is none
+    return
+  }
+
+  expect actual is some(score)
+    and exact_score(sample) is some(expected)
+    and score.is_near(expected, 1e-14)
+    and -1.0 <= score <= 1.0
+}
+
+test "whole weights score as repeated edges do" (sample: WeightedSample) {
+  (whole, repeated) = sample.whole_and_repeated()
+  match repeated.assortativity() {
+    some(expected) => expect whole.assortativity() is some(score) and score.is_near(expected, 1e-14)
+    none => expect whole.assortativity() is none
+  }
 }

@@ -47,6 +47,16 @@ pub fn WeightedSample.triples(self) -> List<(Int, Int, F64)> {
   @edges.map(((source, target, weight)) => (Int(source), Int(target), weight.value()))
 }
 
+// An undirected edge leads both ways.
+pub fn WeightedSample.arcs(self) -> List<(Int, Int, F64)> {
+  var arcs = @triples()
+  if @direction is :undirected {
+    arcs.append(@triples().map(edge => (edge.1, edge.0, edge.2)))
+  }
+
+  arcs
+}
+
 pub fn WeightedSample.graph(self) -> Graph { Graph.weighted(@direction, node_count, @triples()) }
 
 pub fn WeightedSample.categorized(self) -> Categorized {
