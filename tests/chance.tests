@@ -1,6 +1,8 @@
 import random
 import wholinks { Categorized, Graph, Measured, Problem, Role, ShuffleTest, Tail }
-import ./samples { Sample, karate_edges, karate_sides, lettered }
+import ./samples {
+  Sample, WeightedSample, citations, journals, karate_edges, karate_sides, lettered,
+}
 
 fn tested(network: Categorized, rounds: Size) -> ShuffleTest {
   var rng = random.new(1)
@@ -159,6 +161,39 @@ test "nodes that avoid their own kind are far below chance" {
     expect outcome.p_value(:low) == 0.005 and outcome.p_value(:either) == 0.01
     expect outcome.z_score() is some(z) and z < -4.0
   }
+}
+
+test "the journals' real labels and each shuffle get the weighted score" {
+  outcome = journals(citations).test_assortativity(3, _ => 0)
+  expect outcome.observed?.to_fixed(9) == "0.856630824"
+  expect outcome.scores.map(score => score.to_fixed(9))
+    == ["-0.945331205", "0.856630824", "-0.945331205"]
+  expect outcome.p_value(:high) == 0.5
+}
+
+fn expect_same_scores(actual: ShuffleTest, expected: ShuffleTest) {
+  expect actual.undefined_rounds == expected.undefined_rounds
+  expect actual.scores.size == expected.scores.size
+  for round, score in actual.scores { expect score.is_near(expected.scores[round], 1e-14) }
+  for tail in Tail.all { expect actual.p_value(tail) == expected.p_value(tail) }
+}
+
+test "whole weights are shuffled and scored as repeated edges are" (
+  sample: WeightedSample,
+  seed: u32,
+) {
+  (whole, repeated) = sample.whole_and_repeated()
+  values = sample.colors.map(color => color.map(it => [0.5, 2.0, -7.0][Int(it)]))
+  var rngs = [random.new(seed); 2]
+  expect_same_scores(
+    whole.test_assortativity(5, n => rngs[0].below(n)),
+    repeated.test_assortativity(5, n => rngs[1].below(n)),
+  )
+
+  expect_same_scores(
+    Measured.new(whole.graph, values).test_assortativity(5, n => rngs[0].below(n)),
+    Measured.new(repeated.graph, values).test_assortativity(5, n => rngs[1].below(n)),
+  )
 }
 
 data OutOfNumbers {}

@@ -1,6 +1,6 @@
 import random
 import wholinks { Categorized, Graph, Measured }
-import ./samples { Sample, lettered }
+import ./samples { Sample, WeightedSample, lettered }
 
 fn letters_of(network: Categorized) -> Text {
   List.filled_by(network.graph.node_count, node => network.label(node) else ".").join("")
@@ -80,4 +80,18 @@ test "numbers move just as categories do" (sample: Sample, seed: u32) {
   }
 
   expect network.mixing().unlabeled_edges == sample.categorized().mixing().unlabeled_edges
+}
+
+test "weights stay on their edges, and don't change where the labels go" (
+  sample: WeightedSample,
+  seed: u32,
+) {
+  var network = sample.categorized(), plain = sample.unweighted().categorized()
+  var rng = random.new(seed), same_rng = random.new(seed)
+  network.shuffle(n => rng.below(n))
+  plain.shuffle(n => same_rng.below(n))
+  expect letters_of(network) == letters_of(plain)
+  for edge, (source, target, weight) in sample.triples() {
+    expect network.graph.edges[edge] == (source, target) and network.graph.weight(edge) == weight
+  }
 }
