@@ -15,6 +15,9 @@ pub type Graph {
   // repeats.
   successors: List<List<Int>>,
   predecessors: List<List<Int>>,
+  // The weight of the step to each successor, and from each predecessor.
+  steps_out: StepWeights,
+  steps_in: StepWeights,
 }
   claim every edge in @edges { 0 <= edge.0 < @node_count and 0 <= edge.1 < @node_count }
   claim if @weights is some(weights) {
@@ -49,23 +52,25 @@ pub fn Graph.new(direction: Direction, node_count: Size, edges: [(Int, Int)]) ->
     if not (0 <= target < node_count) { fail Problem.node_out_of_range(at, target) }
   }
 
-  Graph {
-    direction,
-    node_count,
-    edges,
-    successors: neighbors(node_count, edges, true, direction is :undirected),
-    predecessors: neighbors(node_count, edges, direction is :undirected, true),
-  }
+  (successors, steps_out) = neighbors(node_count, edges, true, direction is :undirected)
+  (predecessors, steps_in) = neighbors(node_count, edges, direction is :undirected, true)
+  Graph { direction, node_count, edges, successors, predecessors, steps_out, steps_in }
 }
 
-// Lists the other nodes that each node reaches in one step, along an edge or against it.
-fn neighbors(node_count: Size, edges: [(Int, Int)], along: Bool, against: Bool) -> List<List<Int>> {
+// Lists the other nodes that each node reaches in one step, along an edge or against it, and gives
+// each step the number of its edges as a weight.
+fn neighbors(
+  node_count: Size,
+  edges: [(Int, Int)],
+  along: Bool,
+  against: Bool,
+) -> (List<List<Int>>, StepWeights) {
   require every edge in edges { 0 <= edge.0 < node_count and 0 <= edge.1 < node_count }
-  claim result.size == node_count
-  claim every node in 0..node_count { is_rising(result[node]) }
+  claim result.0.size == node_count
+  claim every node in 0..node_count { is_rising(result.0[node]) }
   claim every node in 0..node_count {
     every other: Int {
-      result[node].has(other) == is_step(edges, along, against, node, other)
+      result.0[node].has(other) == is_step(edges, along, against, node, other)
     }
   }
 
@@ -82,14 +87,22 @@ fn neighbors(node_count: Size, edges: [(Int, Int)], along: Bool, against: Bool) 
     if against { lists[target].push(source) }
   }
 
-  lists.map(list => sorted_set(list))
+  var sets = List<List<Int>>(), steps = StepWeights()
+  for node, list in lists {
+    reached = list.sorted()
+    others = without_repeats(reached)
+    if others.size < reached.size { steps[node] = repeat_counts(others, reached) }
+    sets.push(others)
+  }
+
+  (sets, steps)
 }
 
-fn sorted_set(take nodes: List<Int>) -> List<Int> {
+fn without_repeats(take nodes: List<Int>) -> List<Int> {
+  proved require nodes.is_sorted()
   claim is_rising(result)
   claim every node: Int { result.has(node) == (old nodes).has(node) }
 
-  nodes.sort()
   nodes.dedup()
   nodes
 }
@@ -99,8 +112,11 @@ fn is_listed(nodes: [Int], node: Int) -> Bool {
   proved require is_rising(nodes)
   claim result == nodes.has(node)
 
-  nodes.get(nodes.partition_point(other => other < node)) == node
+  nodes.get(position_in(nodes, node)) == node
 }
+
+// Finds where a node is in a sorted list, or where it would go.
+fn position_in(nodes: [Int], node: Int) -> Int { nodes.partition_point(other => other < node) }
 
 // Makes a graph whose edges refer to nodes by name. A node's number is its position in `names`.
 pub fn Graph.from_names(direction: Direction, names: [Text], edges: [(Text, Text)]) -> Graph

@@ -11,8 +11,9 @@ pub type Role =
   | liaison         // B, A, C
   | unlabeled       // One of the three has no category.
 
-// A path from `source` through a broker to `target`, with no edge from `source` to `target`.
-pub data OpenPath { source: Int, target: Int, role: Role }
+// A path from `source` through a broker to `target`, with no edge from `source` to `target`. Its
+// strength is the weight of its lighter step, where a step weighs the total of its edges.
+pub data OpenPath { source: Int, target: Int, role: Role, strength: F64 }
 
 fn role_of(source: Int?, broker: Int?, target: Int?) -> Role {
   claim every role: Role { (result == role) == fits_role(role, source, broker, target) }
@@ -40,6 +41,8 @@ pub fn Categorized.open_paths(self, broker: Int) -> List<OpenPath> {
 
   sources = @graph.predecessors[broker]
   targets = @graph.successors[broker]
+  steps_in = @graph.steps_in.get(broker)
+  steps_out = @graph.steps_out.get(broker)
   var paths = List<OpenPath>()
   for at, source in sources {
     invariant is_in_order(paths)
@@ -50,10 +53,11 @@ pub fn Categorized.open_paths(self, broker: Int) -> List<OpenPath> {
       }
     }
 
-    for target in targets {
+    for position, target in targets {
       if source == target or is_listed(@graph.successors[source], target) { continue }
       role = role_of(@kinds[source], @kinds[broker], @kinds[target])
-      paths.push(OpenPath { source, target, role })
+      strength = min(step_weight(steps_in, at), step_weight(steps_out, position))
+      paths.push(OpenPath { source, target, role, strength })
     }
   }
 

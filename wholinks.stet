@@ -9,6 +9,7 @@ import unicode
 
 part network
 part weights
+part steps
 part categories
 part mixing
 part assortativity
