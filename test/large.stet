@@ -1,21 +1,7 @@
 // Checks and times each job on large graphs whose answers are known.
 import random
 import wholinks { Categorized, Graph, Measured }
-
-fn timed<T, E>(job: Str, work: fn() -> T fails E) -> T fails E {
-  start = Clock.monotonic()
-  answer = work()
-  Console.print("{job}: {Clock.monotonic() - start}")
-  answer
-}
-
-fn confirm(what: Str, holds: Bool) {
-  if not holds { panic("wrong {what}") }
-}
-
-fn labels(node_count: Size, kind_count: Int) -> List<Text?> {
-  List.filled_by(node_count, node => some("kind {node % kind_count}"))
-}
+import ./helpers { confirm, labels, timed }
 
 // Each node links to five random nodes of its own kind, and five of any kind.
 fn sparse(node_count: Size) {
