@@ -33,6 +33,9 @@ pub type Mixing {
       if end is some(kind) { 0 <= kind < @categories.size }
     }
   }
+  claim if @weights is some(weights) {
+    every cell, _ in @counts { weights.has(cell) }
+  }
 
 // One cell of the table. An unlabeled end is none.
 pub data Link { source: Text?, target: Text?, edges: Int, weight: F64 }
@@ -61,6 +64,14 @@ pub fn Categorized.mixing(self) -> Mixing {
 
   claim result.labeled_edges == @graph.edges.count(edge => @is_labeled(edge))
   claim result.labeled_edges + result.unlabeled_edges == @graph.edges.size
+
+  // Every edge's weight is added once, in the cell that counts the edge.
+  claim every from: Int?, to: Int? {
+    @graph.is_weight_of(result.weigh_kinds(from, to), edge => @joins(edge, from, to))
+  }
+
+  claim @graph.is_weight_of(result.labeled_weight, edge => @is_labeled(edge))
+  claim @graph.is_weight_of(result.unlabeled_weight, edge => not @is_labeled(edge))
   claim result.categories == @categories and result.direction == @graph.direction
 
   var counts = Map<Cell, Int>(), labeled_edges = 0, unlabeled_edges = 0
@@ -97,9 +108,23 @@ pub fn Categorized.mixing(self) -> Mixing {
 // Adds up the edges that are labeled at both ends, or else the others, if the graph has weights.
 // Adding up their cells would round twice.
 fn Categorized.weight_by_labeling(self, is_labeled: Bool) -> F64? {
+  claim match @graph.weights {
+    some(weights) => result is some(total)
+      and is_exact_sum(
+        total,
+        weights_of(@graph.edges, weights, edge => @is_labeled(edge) == is_labeled),
+      )
+    none => result is none
+  }
+
   weights = try @graph.weights
   var chosen = List<F64>()
   for at, (source, target) in @graph.edges {
+    invariant identical(
+      chosen,
+      weights_of(@graph.edges[..at], weights, edge => @is_labeled(edge) == is_labeled),
+    )
+
     if (@kinds[source] is not none and @kinds[target] is not none) == is_labeled {
       chosen.push(weights[at])
     }
@@ -111,15 +136,46 @@ fn Categorized.weight_by_labeling(self, is_labeled: Bool) -> F64? {
 // Each cell's weights are listed first, since a running exact sum takes 552 bytes, and there may be
 // as many cells as edges.
 fn Categorized.weights_by_cell(self) -> Map<Cell, F64>? {
+  claim (result is none) == (@graph.weights is none)
+  claim if result is some(totals) and @graph.weights is some(weights) {
+    every from: Int?, to: Int? {
+      if @graph.edges.count(edge => @joins(edge, from, to)) > 0 {
+        totals.get(cell_of(@graph.direction, from, to)) is some(total)
+          and is_exact_sum(total, weights_of(@graph.edges, weights, edge => @joins(edge, from, to)))
+      }
+    }
+  }
+
   weights = try @graph.weights
   var lists = Map<Cell, List<F64>>()
   for at, (source, target) in @graph.edges {
+    invariant every from: Int?, to: Int? {
+      match lists.get(cell_of(@graph.direction, from, to)) {
+        some(list) =>
+          identical(list, weights_of(@graph.edges[..at], weights, edge => @joins(edge, from, to)))
+        none => @graph.edges[..at].count(edge => @joins(edge, from, to)) == 0
+      }
+    }
+
     cell = cell_of(@graph.direction, @kinds[source], @kinds[target])
     lists.get_or_insert(cell, []).push(weights[at])
   }
 
+  sums_of(lists)
+}
+
+fn sums_of(lists: Map<Cell, List<F64>>) -> Map<Cell, F64> {
+  claim every cell, list in lists {
+    result.get(cell) is some(total) and is_exact_sum(total, list)
+  }
+
   var totals = Map<Cell, F64>()
-  for cell, list in lists { totals[cell] = math.exact_sum(list) }
+  for cell, list in lists {
+    invariant totals.size + _rest.size() <= lists.size
+
+    totals[cell] = math.exact_sum(list)
+  }
+
   totals
 }
 
@@ -136,9 +192,24 @@ pub fn Mixing.count(self, source: Text?, target: Text?) -> Int fails Problem {
 pub fn Mixing.weight(self, source: Text?, target: Text?) -> F64 fails Problem {
   claim fails == any label in [source, target] { label is some(name) and not @categories.has(name) }
 
-  from = @kind_of(source)
-  to = @kind_of(target)
-  @weigh_cell(cell_of(@direction, from, to), @count_kinds(from, to))
+  @weigh_kinds(@kind_of(source), @kind_of(target))
+}
+
+// Looking up the labels of any two nodes gives the weight of the edges between those labels.
+pub proof fn weights_by_name_are_right(network: Categorized, a: Int, b: Int, from: Int?, to: Int?) {
+  require 0 <= a < network.graph.node_count, 0 <= b < network.graph.node_count
+
+  require from == network.kinds[a], to == network.kinds[b]
+  claim if network.mixing() returns table {
+    network.graph.is_weight_of(
+      table.weight(network.label(a), network.label(b)),
+      edge => network.joins(edge, from, to),
+    )
+  }
+
+  prove if network.mixing() returns table {
+    identical(table.weight(network.label(a), network.label(b)), table.weigh_kinds(from, to))
+  }
 }
 
 fn Mixing.kind_of(self, label: Text?) -> Int? fails Problem {
@@ -148,6 +219,10 @@ fn Mixing.kind_of(self, label: Text?) -> Int? fails Problem {
 
 fn Mixing.count_kinds(self, source: Int?, target: Int?) -> Int {
   @counts.get(cell_of(@direction, source, target)) else 0
+}
+
+fn Mixing.weigh_kinds(self, source: Int?, target: Int?) -> F64 {
+  @weigh_cell(cell_of(@direction, source, target), @count_kinds(source, target))
 }
 
 fn Mixing.weigh_cell(self, cell: Cell, edges: Int) -> F64 {
@@ -161,6 +236,7 @@ pub fn Mixing.links(self) -> List<Link> {
     link.edges > 0 and link.edges == @count(link.source, link.target)
   }
 
+  claim every link in result { identical(link.weight, @weight(link.source, link.target)) }
   claim result.all_distinct(link => (link.source, link.target))
 
   last = @categories.size
@@ -185,9 +261,8 @@ pub Mixing is Shown {
 // shows "-", so that a light one doesn't look empty.
 pub fn Mixing.weights_text(self, decimals: Size) -> Text {
   @laid_out((source, target) => {
-    edges = @count_kinds(source, target)
-    if edges == 0 { return "-" }
-    with_decimals(@weigh_cell(cell_of(@direction, source, target), edges), decimals)
+    if @count_kinds(source, target) == 0 { return "-" }
+    with_decimals(@weigh_kinds(source, target), decimals)
   })
 }
 

@@ -54,6 +54,12 @@ pub fn Categorized.open_paths(self, broker: Int) -> List<OpenPath> {
     }
 
     for position, target in targets {
+      invariant is_in_order(paths)
+      invariant every path in paths {
+        path.source < source
+          or (path.source == source and position > 0 and path.target <= targets[position - 1])
+      }
+
       if source == target or is_listed(@graph.successors[source], target) { continue }
       role = role_of(@kinds[source], @kinds[broker], @kinds[target])
       strength = min(step_weight(steps_in, at), step_weight(steps_out, position))

@@ -11,6 +11,11 @@ pub proof fn counts_by_name_are_right(network: Categorized, a: Int, b: Int) {
       ends == (network.label(a), network.label(b))
         or (network.graph.direction is :undirected and ends == (network.label(b), network.label(a)))
     })
+
+  prove network.label(a) is not some(name) or network.categories.has(name)
+  prove network.label(b) is not some(name) or network.categories.has(name)
+  prove network.mixing().categories == network.categories
+  prove network.mixing().count(network.label(a), network.label(b)) succeeds
 }
 
 // The list of links loses no edge and invents none.

@@ -84,3 +84,37 @@ fn Graph.labeled_weights<T: Plain>(self, labels: [T?]) -> List<F64>? {
 
   kept
 }
+
+// The claims about totals are written in terms of these definitions.
+
+// The total is the exact sum of the chosen edges' weights, with each of them once and nothing else.
+spec fn Graph.is_weight_of(self, total: F64, is_chosen: fn((Int, Int)) -> Bool) -> Bool {
+  opaque
+  count = @edges.count(is_chosen)
+  (@weights is some(weights) and is_exact_sum(total, weights_of(@edges, weights, is_chosen)))
+    or ((@weights is none or count == 0) and is_float_of(total, count))
+}
+
+spec fn weights_of(
+  edges: [(Int, Int)],
+  weights: [F64],
+  is_chosen: fn((Int, Int)) -> Bool,
+) -> [F64] {
+  claim if edges.size <= weights.size { result.size == edges.count(is_chosen) }
+
+  last = edges.last() else return []
+  earlier = weights_of(edges[..edges.size - 1], weights, is_chosen)
+  if is_chosen(last) and weights.get(edges.size - 1) is some(weight) {
+    earlier + [weight]
+  } else {
+    earlier
+  }
+}
+
+spec fn is_exact_sum(total: F64, terms: [F64]) -> Bool {
+  terms.size <= 1 << 48 and identical(total, math.exact_sum(terms))
+}
+
+spec fn is_float_of(total: F64, count: Int) -> Bool {
+  any whole: Int { whole == count and identical(total, F64(whole)) }
+}
