@@ -48,7 +48,7 @@ fn category_score(ends: [(Int, Int)], kind_count: Size) -> F64? {
 // Does the same with weights in place of counts. Every sum is of positive terms, so light edges
 // keep their part in it however heavy the others are.
 fn weighted_category_score(ends: [(Int, Int)], weights: [F64], kind_count: Size) -> F64? {
-  require weights.size == ends.size
+  proved require weights.size == ends.size
   require every pair in ends { 0 <= pair.0 < kind_count and 0 <= pair.1 < kind_count }
   claim (result is none) == not varies_at_both_ends(ends)
 

@@ -183,8 +183,12 @@ fn Graph.labeled_ends<T: Plain>(self, labels: [T?]) -> List<(T, T)> {
       == pair_count(@direction, @edges, labels, from, to)
   }
 
+  // The pairs line up with `labeled_weights`.
+  claim are_ends_of(result, scored_arcs(@direction, @edges, labels), labels)
+
   var ends = List<(T, T)>()
   for at, (source, target) in @edges {
+    invariant are_ends_of(ends, scored_arcs(@direction, @edges[..at], labels), labels)
     invariant every a: T, b: T {
       ends.count(pair => identical(pair, (a, b)))
         == pair_count(@direction, @edges[..at], labels, a, b)
@@ -232,6 +236,32 @@ spec fn pair_count<T: Exact>(
   along = edges.count(edge => has_label(labels, edge.0, from) and has_label(labels, edge.1, to))
   against = edges.count(edge => has_label(labels, edge.1, from) and has_label(labels, edge.0, to))
   if direction is :directed { along } else { along + against }
+}
+
+// One way along an edge, which is given by its number.
+spec data Arc { edge: Int, source: Int, target: Int }
+
+// Each edge that's labeled at both ends, and then its reverse if the graph is undirected.
+spec fn scored_arcs<T: Exact>(direction: Direction, edges: [(Int, Int)], labels: [T?]) -> [Arc] {
+  (source, target) = edges.last() else return []
+  edge = edges.size - 1
+  earlier = scored_arcs(direction, edges[..edge], labels)
+  if not (labels.get(source) is some(some(_)) and labels.get(target) is some(some(_))) {
+    return earlier
+  }
+
+  forward = earlier + [Arc { edge, source, target }]
+  if direction is :directed {
+    forward
+  } else {
+    forward + [Arc { edge, source: target, target: source }]
+  }
+}
+
+spec fn are_ends_of<T: Exact>(ends: [(T, T)], arcs: [Arc], labels: [T?]) -> Bool {
+  ends.size == arcs.size and every at, arc in arcs {
+    has_label(labels, arc.source, ends[at].0) and has_label(labels, arc.target, ends[at].1)
+  }
 }
 
 spec fn has_label<T: Exact>(labels: [T?], node: Int, label: T) -> Bool {
