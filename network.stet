@@ -34,6 +34,15 @@ pub type Graph {
           == (other != node and has_edge(@direction, @edges, other, node))
     }
   }
+  claim are_step_weights(@steps_out, @successors, @edges, @weights, true, @direction is :undirected)
+  claim are_step_weights(
+    @steps_in,
+    @predecessors,
+    @edges,
+    @weights,
+    @direction is :undirected,
+    true,
+  )
 
 // Makes a graph from `(source, target)` pairs. Give an undirected edge once, in either order.
 pub fn Graph.new(direction: Direction, node_count: Size, edges: [(Int, Int)]) -> Graph
@@ -74,8 +83,60 @@ fn neighbors(
     }
   }
 
+  claim are_step_weights(result.1, result.0, edges, none, along, against)
+
+  lists = edge_ends(node_count, edges, along, against)
+  var sets = List<List<Int>>(), steps = StepWeights()
+  for node, list in lists {
+    invariant sets.size == node
+    invariant every done, _ in steps { done < node }
+    invariant every done, others in sets {
+      is_rising(others) and every other: Int { others.has(other) == lists[done].has(other) }
+    }
+
+    invariant are_step_weights(steps, sets, edges, none, along, against)
+
+    reached = list.sorted()
+    prove every other: Int { reached.count_of(other) == list.count_of(other) }
+    others = without_repeats(reached)
+    if others.size < reached.size { steps[node] = repeat_counts(others, reached) }
+    proof no_repeats_were_dropped(others, reached)
+    prove every at, other in others {
+      stored_weight(steps, node, at) is some(total) and is_float_of(total, reached.count_of(other))
+    }
+
+    prove every at, other in others {
+      stored_weight(steps, node, at) is some(total)
+        and is_step_total(total, edges, none, along, against, node, other)
+    }
+
+    sets.push(others)
+  }
+
+  (sets, steps)
+}
+
+// Lists where each node's edges lead, with repeats but without loops.
+fn edge_ends(node_count: Size, edges: [(Int, Int)], along: Bool, against: Bool) -> List<List<Int>> {
+  require every edge in edges { 0 <= edge.0 < node_count and 0 <= edge.1 < node_count }
+  claim result.size == node_count
+  claim every node in 0..node_count {
+    every other: Int {
+      result[node].has(other) == is_step(edges, along, against, node, other)
+        and result[node].count_of(other)
+          == edges.count(edge => leads(edge, along, against, node, other))
+    }
+  }
+
   var lists = List.filled(node_count, List<Int>())
   for at, (source, target) in edges {
+    invariant every node in 0..node_count {
+      every other: Int {
+        lists[node].count_of(other)
+          == edges[..at].count(edge => leads(edge, along, against, node, other))
+      }
+    }
+
     invariant every node in 0..node_count {
       every other: Int {
         lists[node].has(other) == is_step(edges[..at], along, against, node, other)
@@ -87,20 +148,12 @@ fn neighbors(
     if against { lists[target].push(source) }
   }
 
-  var sets = List<List<Int>>(), steps = StepWeights()
-  for node, list in lists {
-    reached = list.sorted()
-    others = without_repeats(reached)
-    if others.size < reached.size { steps[node] = repeat_counts(others, reached) }
-    sets.push(others)
-  }
-
-  (sets, steps)
+  lists
 }
 
 fn without_repeats(take nodes: List<Int>) -> List<Int> {
   proved require nodes.is_sorted()
-  claim is_rising(result)
+  claim is_rising(result) and result == (old nodes).deduped()
   claim every node: Int { result.has(node) == (old nodes).has(node) }
 
   nodes.dedup()

@@ -38,6 +38,7 @@ pub fn Categorized.open_paths(self, broker: Int) -> List<OpenPath> {
   }
 
   claim is_in_order(result)
+  claim every path in result { @graph.has_strength(broker, path) }
 
   sources = @graph.predecessors[broker]
   targets = @graph.successors[broker]
@@ -63,6 +64,13 @@ pub fn Categorized.open_paths(self, broker: Int) -> List<OpenPath> {
       if source == target or is_listed(@graph.successors[source], target) { continue }
       role = role_of(@kinds[source], @kinds[broker], @kinds[target])
       strength = min(step_weight(steps_in, at), step_weight(steps_out, position))
+      proof lighter_step_is_the_strength(@graph, broker, at, position, OpenPath {
+        source,
+        target,
+        role,
+        strength,
+      })
+
       paths.push(OpenPath { source, target, role, strength })
     }
   }
@@ -87,6 +95,20 @@ spec fn Categorized.is_open_path(self, broker: Int, path: OpenPath) -> Bool {
     and @kinds.get(broker) is some(own)
     and @kinds.get(path.target) is some(target)
     and fits_role(path.role, source, own, target)
+}
+
+spec fn Graph.has_strength(self, broker: Int, path: OpenPath) -> Bool {
+  opaque
+  any first: F64, second: F64 {
+    @is_step_weight(first, path.source, broker)
+      and @is_step_weight(second, broker, path.target)
+      and identical(path.strength, min(first, second))
+  }
+}
+
+spec fn Graph.is_step_weight(self, total: F64, from: Int, to: Int) -> Bool {
+  opaque
+  is_step_total(total, @edges, @weights, true, @direction is :undirected, from, to)
 }
 
 spec fn fits_role(role: Role, source: Int?, broker: Int?, target: Int?) -> Bool {

@@ -13,6 +13,17 @@ fn step_weight(steps: read List<F64>?, position: Int) -> F64 {
 
 // Counts how often each of `others` is in a sorted list.
 fn repeat_counts(others: [Int], reached: [Int]) -> List<F64> {
+  proved require reached.is_sorted()
+  claim result.size == others.size
+  claim every at, other in others { is_float_of(result[at], reached.count_of(other)) }
+
+  prove every other in others {
+    other == Int.max_value()
+      or position_in(reached, other + 1) - position_in(reached, other) == reached.count_of(other)
+  } by {
+    if other < Int.max_value() { run_is_between_positions(reached, other) }
+  }
+
   others.map(other => F64(position_in(reached, other + 1) - position_in(reached, other)))
 }
 
@@ -20,24 +31,113 @@ fn repeat_counts(others: [Int], reached: [Int]) -> List<F64> {
 fn step_totals(
   sets: [List<Int>],
   edges: [(Int, Int)],
-  weights: [F64],
+  weights: List<F64>,
   along: Bool,
   against: Bool,
 ) -> StepWeights {
+  require weights.size == edges.size
+  require every edge in edges { 0 <= edge.0 < sets.size and 0 <= edge.1 < sets.size }
+  proved require every node, others in sets {
+    is_rising(others) and every other: Int {
+      others.has(other) == is_step(edges, along, against, node, other)
+    }
+  }
+
+  claim are_step_weights(result, sets, edges, some(weights), along, against)
+
   var lists = List.filled(sets.size, List<(Int, F64)>())
   for at, (source, target) in edges {
+    invariant lists.size == sets.size
+    invariant every node, reached in lists {
+      every step in reached { sets[node].has(step.0) }
+    }
+
+    invariant every node, reached in lists {
+      every other: Int {
+        identical(
+          weights_to(reached, other),
+          weights_of(edges[..at], weights, edge => leads(edge, along, against, node, other)),
+        )
+      }
+    }
+
     if source == target { continue }
     if along { lists[source].push((target, weights[at])) }
     if against { lists[target].push((source, weights[at])) }
   }
 
   var steps = StepWeights()
-  for node, others in sets { steps[node] = totals_by_neighbor(others, lists[node]) }
+  for node, others in sets {
+    invariant are_step_weights(steps, sets[..node], edges, some(weights), along, against)
+
+    steps[node] = totals_by_neighbor(others, lists[node])
+  }
+
   steps
 }
 
 fn totals_by_neighbor(others: [Int], reached: [(Int, F64)]) -> List<F64> {
+  proved require is_rising(others) and every step in reached { others.has(step.0) }
+  claim result.size == others.size
+  claim every at, other in others { is_exact_sum(result[at], weights_to(reached, other)) }
+
   var lists = List.filled(others.size, List<F64>())
-  for (other, weight) in reached { lists[position_in(others, other)].push(weight) }
+  for done, (other, weight) in reached {
+    invariant lists.size == others.size
+    invariant every at, list in lists { identical(list, weights_to(reached[..done], others[at])) }
+
+    lists[position_in(others, other)].push(weight)
+  }
+
   lists.map(list => math.exact_sum(list))
+}
+
+// The claims above are written in terms of these definitions.
+
+spec fn are_step_weights(
+  steps: StepWeights,
+  sets: [List<Int>],
+  edges: [(Int, Int)],
+  weights: List<F64>?,
+  along: Bool,
+  against: Bool,
+) -> Bool {
+  opaque
+  every node, others in sets {
+    every at, other in others {
+      stored_weight(steps, node, at) is some(total)
+        and is_step_total(total, edges, weights, along, against, node, other)
+    }
+  }
+}
+
+spec fn stored_weight(steps: StepWeights, node: Int, at: Int) -> F64? {
+  if steps.get(node) is some(weights) { weights.get(at) } else { some(1.0) }
+}
+
+// The total is the exact sum of the edges that make a step, or their number if there are no
+// weights.
+spec fn is_step_total(
+  total: F64,
+  edges: [(Int, Int)],
+  weights: List<F64>?,
+  along: Bool,
+  against: Bool,
+  from: Int,
+  to: Int,
+) -> Bool {
+  opaque
+  match weights {
+    some(given) =>
+      is_exact_sum(total, weights_of(edges, given, edge => leads(edge, along, against, from, to)))
+    none => is_float_of(total, edges.count(edge => leads(edge, along, against, from, to)))
+  }
+}
+
+spec fn leads(edge: (Int, Int), along: Bool, against: Bool, from: Int, to: Int) -> Bool {
+  from != to and ((along and edge == (from, to)) or (against and edge == (to, from)))
+}
+
+spec fn weights_to(reached: [(Int, F64)], other: Int) -> [F64] {
+  reached.filter(step => step.0 == other).map(step => step.1)
 }

@@ -18,7 +18,7 @@ part paths
 part brokerage
 part shuffling
 part chance
-part proofs/brokerage, proofs/chance
+part proofs/brokerage, proofs/chance, proofs/steps
 
 // Why some input was refused. Edges and nodes are numbered from 0, in the order they were given.
 pub type Problem =
