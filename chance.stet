@@ -98,7 +98,6 @@ pub fn Categorized.test_assortativity<E>(
   var outcome = ShuffleTest { observed: @assortativity() }, network = copy self
   for _ in 0..rounds {
     invariant network.is_arrangement_of(self)
-    invariant outcome.undefined_rounds == 0 or @is_shuffled_score(none)
 
     network.shuffle(below)
     outcome.record(network.assortativity())

@@ -170,11 +170,7 @@ fn sums_of(lists: Map<Cell, List<F64>>) -> Map<Cell, F64> {
   }
 
   var totals = Map<Cell, F64>()
-  for cell, list in lists {
-    invariant totals.size + _rest.size() <= lists.size
-
-    totals[cell] = math.exact_sum(list)
-  }
+  for cell, list in lists { totals[cell] = math.exact_sum(list) }
 
   totals
 }
@@ -205,10 +201,6 @@ pub proof fn weights_by_name_are_right(network: Categorized, a: Int, b: Int, fro
       table.weight(network.label(a), network.label(b)),
       edge => network.joins(edge, from, to),
     )
-  }
-
-  prove if network.mixing() returns table {
-    identical(table.weight(network.label(a), network.label(b)), table.weigh_kinds(from, to))
   }
 }
 

@@ -97,13 +97,9 @@ fn neighbors(
     invariant are_step_weights(steps, sets, edges, none, along, against)
 
     reached = list.sorted()
-    prove every other: Int { reached.count_of(other) == list.count_of(other) }
     others = without_repeats(reached)
     if others.size < reached.size { steps[node] = repeat_counts(others, reached) }
     proof no_repeats_were_dropped(others, reached)
-    prove every at, other in others {
-      stored_weight(steps, node, at) is some(total) and is_float_of(total, reached.count_of(other))
-    }
 
     prove every at, other in others {
       stored_weight(steps, node, at) is some(total)
@@ -134,12 +130,6 @@ fn edge_ends(node_count: Size, edges: [(Int, Int)], along: Bool, against: Bool) 
       every other: Int {
         lists[node].count_of(other)
           == edges[..at].count(edge => leads(edge, along, against, node, other))
-      }
-    }
-
-    invariant every node in 0..node_count {
-      every other: Int {
-        lists[node].has(other) == is_step(edges[..at], along, against, node, other)
       }
     }
 

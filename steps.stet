@@ -83,7 +83,6 @@ fn totals_by_neighbor(others: [Int], reached: [(Int, F64)]) -> List<F64> {
 
   var lists = List.filled(others.size, List<F64>())
   for done, (other, weight) in reached {
-    invariant lists.size == others.size
     invariant every at, list in lists { identical(list, weights_to(reached[..done], others[at])) }
 
     lists[position_in(others, other)].push(weight)

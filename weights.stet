@@ -81,8 +81,6 @@ fn Graph.labeled_weights<T: Plain>(self, labels: [T?]) -> List<F64>? {
   weights = try @weights
   var kept = List<F64>()
   for at, (source, target) in @edges {
-    invariant are_weights_of(kept, scored_arcs(@direction, @edges[..at], labels), weights)
-
     if labels[source] is none or labels[target] is none { continue }
     kept.push(weights[at])
     if @direction is :undirected { kept.push(weights[at]) }

@@ -10,9 +10,6 @@ proof fn run_is_between_positions(nodes: [Int], node: Int) {
   high = position_in(nodes, node + 1)
   prove every at, other in nodes { (at < low) == (other < node) }
   prove every at, other in nodes { (at < high) == (other <= node) }
-  prove low <= high
-  prove nodes[..low].count_of(node) == 0 and nodes[high..].count_of(node) == 0
-  prove nodes[low..high].count_of(node) == high - low
 }
 
 // Names the number that `is_float_of` says there is.
@@ -28,9 +25,6 @@ proof fn no_repeats_were_dropped(others: [Int], reached: [Int]) {
   }
 
   prove if others.size >= reached.size { others == reached }
-  prove if others.size >= reached.size {
-    every other in others { reached.count_of(other) == 1 }
-  }
 
   a_count_has_a_float(1.0, 1)
 }
@@ -81,15 +75,6 @@ proof fn lighter_step_is_the_strength(
   claim graph.has_strength(broker, path)
 
   if stored_weight(graph.steps_in, broker, first) is some(into) {
-    prove is_step_total(
-      into,
-      graph.edges,
-      graph.weights,
-      graph.direction is :undirected,
-      true,
-      broker,
-      path.source,
-    )
     either_end_gives_the_same_total(
       into,
       graph.edges,
@@ -99,9 +84,4 @@ proof fn lighter_step_is_the_strength(
       broker,
     )
   }
-
-  prove stored_weight(graph.steps_in, broker, first) is some(into)
-    and graph.is_step_weight(into, path.source, broker)
-  prove stored_weight(graph.steps_out, broker, second) is some(onward)
-    and graph.is_step_weight(onward, broker, path.target)
 }
