@@ -114,7 +114,7 @@ fn neighbors(
 
 // Lists where each node's edges lead, with repeats but without loops.
 fn edge_ends(node_count: Size, edges: [(Int, Int)], along: Bool, against: Bool) -> List<List<Int>> {
-  require every edge in edges { 0 <= edge.0 < node_count and 0 <= edge.1 < node_count }
+  proved require every edge in edges { 0 <= edge.0 < node_count and 0 <= edge.1 < node_count }
   claim result.size == node_count
   claim every node in 0..node_count {
     every other: Int {

@@ -64,14 +64,9 @@ pub fn Categorized.open_paths(self, broker: Int) -> List<OpenPath> {
       if source == target or is_listed(@graph.successors[source], target) { continue }
       role = role_of(@kinds[source], @kinds[broker], @kinds[target])
       strength = min(step_weight(steps_in, at), step_weight(steps_out, position))
-      proof lighter_step_is_the_strength(@graph, broker, at, position, OpenPath {
-        source,
-        target,
-        role,
-        strength,
-      })
-
-      paths.push(OpenPath { source, target, role, strength })
+      path = OpenPath { source, target, role, strength }
+      proof lighter_step_is_the_strength(@graph, broker, at, position, path)
+      paths.push(path)
     }
   }
 

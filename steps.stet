@@ -35,8 +35,8 @@ fn step_totals(
   along: Bool,
   against: Bool,
 ) -> StepWeights {
-  require weights.size == edges.size
-  require every edge in edges { 0 <= edge.0 < sets.size and 0 <= edge.1 < sets.size }
+  proved require weights.size == edges.size
+  proved require every edge in edges { 0 <= edge.0 < sets.size and 0 <= edge.1 < sets.size }
   proved require every node, others in sets {
     is_rising(others) and every other: Int {
       others.has(other) == is_step(edges, along, against, node, other)
