@@ -22,18 +22,13 @@ None.
 - An undirected path counts from each end, so one path within a category earns 2 as a coordinator.
 - Unlabeled nodes stay out of shuffles, so every shuffle is scored on the same edges.
 - Scores within 1e-9 tie, even where a huge number or weight squeezes real differences below that.
-- A weight is from 1e-100 to 1e100, and any other is refused with its edge's number. Without
-  weights, every edge weighs 1.
-- Every total of weights is the exact sum, rounded once. A loop or an undirected edge adds once.
-- A score counts each edge in proportion to its weight, and is within 1e-9 of the exact answer.
-- A path's strength is the weight of its lighter step. A step weighs the total of its edges, so
-  without weights that's their number.
+- Without weights, a cell or a step weighs its number of edges, so repeats add to a path's strength.
 - Categories are listed in the order that they first appear among the nodes, even if they have no
   edges.
 - The printed table has a row and a column for unlabeled nodes only if some edge has such an end.
   They come last, which is all that tells them from a category that's named "(unlabeled)".
-- The printed weights have the same layout, with "-" for a cell that has no edges. They're rounded
-  to the nearest, with a tie going up, and there's no limit on the decimals.
+- Printed weights are rounded to the nearest, with a tie going up, and may have any number of
+  decimals. An undirected table stays blank below its diagonal, with no "-" there.
 - A shuffle of k labeled nodes asks for numbers below k, k - 1 and so on down to 2. Each round of a
   test shuffles what the last one left. Changing either would change the results for a known seed.
 - In the test of a single broker, its own category is shuffled too.
