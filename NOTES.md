@@ -8,7 +8,8 @@ None.
    weight is counted exactly once too, in the same cell.
 2. An edge with an unlabeled end is tallied separately, and never affects a score, however heavy.
 3. A node gets credit as a broker only when the two ends have no direct edge in that direction. Each
-   such path is credited once, in one role. Weights change neither.
+   such path is credited once, in one role, unless a cutoff leaves it out. A direct edge closes a
+   path however little it weighs, even if it's below the cutoff.
 4. A score with no variation behind it is reported as undefined, and never as 0, NaN or noise. Any
    other is a real number, whatever the weights.
 5. A shuffle only moves my labels around. It loses none, invents none and leaves the edges and their
@@ -16,6 +17,9 @@ None.
 6. Chance comes from my random numbers alone, so the same numbers give the same result.
 7. Whole-number weights give the same scores, cell weights and strengths as repeating each edge that
    many times, with scores equal to within 1e-9.
+8. A path with a step that weighs less than my cutoff is never listed or counted, in any role or any
+   round of a test. Each node's counts are those of its listed paths.
+9. A cutoff changes neither the table, nor an assortativity score, nor the shuffles that I get.
 
 ## Other rules
 - A score is undefined if either end doesn't vary: the sources all share a label, or the targets do.
@@ -23,6 +27,9 @@ None.
 - Unlabeled nodes stay out of shuffles, so every shuffle is scored on the same edges.
 - Scores within 1e-9 tie, even where a huge number or weight squeezes real differences below that.
 - Without weights, a cell or a step weighs its number of edges, so repeats add to a path's strength.
+- A cutoff is compared with a step's weight as `strength` would give it, with no tolerance. Edges of
+  0.1 and 0.7 add up to 0.7999999999999999, so their step is weak at a cutoff of 0.8.
+- A cutoff of -0.0 is accepted, as 0.
 - Categories are listed in the order that they first appear among the nodes, even if they have no
   edges.
 - The printed table has a row and a column for unlabeled nodes only if some edge has such an end.
