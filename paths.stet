@@ -30,11 +30,12 @@ fn role_of(source: Int?, broker: Int?, target: Int?) -> Role {
 // Lists the open paths through one node, in order of source and then target. A path has three
 // different nodes, and is listed once however often its edges are repeated. An undirected path is
 // listed from each end. A hub can have very many, and `brokerage` counts them without a list.
-pub fn Categorized.open_paths(self, broker: Int) -> List<OpenPath> {
+// With a cutoff, the paths that have a weak step are left out.
+pub fn Categorized.open_paths(self, broker: Int, cutoff: Cutoff = no_cutoff) -> List<OpenPath> {
   require 0 <= broker < @graph.node_count
-  claim every path in result { @is_open_path(broker, path) }
+  claim every path in result { @is_open_path(broker, path, cutoff) }
   claim every source: Int, target: Int {
-    if @graph.is_open(source, broker, target) { has_path(result, source, target) }
+    if @graph.is_open_and_kept(source, broker, target, cutoff) { has_path(result, source, target) }
   }
 
   claim is_in_order(result)
@@ -44,23 +45,26 @@ pub fn Categorized.open_paths(self, broker: Int) -> List<OpenPath> {
   targets = @graph.successors[broker]
   steps_in = @graph.steps_in.get(broker)
   steps_out = @graph.steps_out.get(broker)
+  kept_out = cutoff.kept_positions(targets, steps_out)
   var paths = List<OpenPath>()
   for at, source in sources {
     invariant is_in_order(paths)
     invariant every path in paths { at > 0 and path.source <= sources[at - 1] }
     invariant every from in sources[..at] {
       every to in targets {
-        if @graph.is_open(from, broker, to) { has_path(paths, from, to) }
+        if @graph.is_open_and_kept(from, broker, to, cutoff) { has_path(paths, from, to) }
       }
     }
 
-    for position, target in targets {
+    if not cutoff.keeps(step_weight(steps_in, at)) { continue }
+    for done, position in kept_out {
       invariant is_in_order(paths)
       invariant every path in paths {
         path.source < source
-          or (path.source == source and position > 0 and path.target <= targets[position - 1])
+          or (path.source == source and done > 0 and path.target <= targets[kept_out[done - 1]])
       }
 
+      target = targets[position]
       if source == target or is_listed(@graph.successors[source], target) { continue }
       role = role_of(@kinds[source], @kinds[broker], @kinds[target])
       strength = min(step_weight(steps_in, at), step_weight(steps_out, position))
@@ -84,8 +88,8 @@ spec fn Graph.is_open(self, source: Int, broker: Int, target: Int) -> Bool {
     and not has_edge(@direction, @edges, source, target)
 }
 
-spec fn Categorized.is_open_path(self, broker: Int, path: OpenPath) -> Bool {
-  @graph.is_open(path.source, broker, path.target)
+spec fn Categorized.is_open_path(self, broker: Int, path: OpenPath, cutoff: Cutoff) -> Bool {
+  @graph.is_open_and_kept(path.source, broker, path.target, cutoff)
     and @kinds.get(path.source) is some(source)
     and @kinds.get(broker) is some(own)
     and @kinds.get(path.target) is some(target)

@@ -14,6 +14,7 @@ part categories
 part mixing
 part assortativity
 part numbers
+part cutoff
 part paths
 part brokerage
 part shuffling
@@ -26,6 +27,7 @@ pub type Problem =
   | unknown_name(edge: Int, name: Text)
   | repeated_name(Text)
   | bad_weight(edge: Int)
+  | bad_cutoff
   | wrong_label_count(nodes: Int, labels: Int)
   | not_finite(node: Int)
   | unknown_category(Text)
@@ -38,6 +40,7 @@ Problem is Shown {
       :unknown_name(edge, name) => "edge {edge} uses the name \"{name}\", which no node has"
       :repeated_name(name) => "two nodes are named \"{name}\""
       :bad_weight(edge) => "edge {edge} has a weight that isn't from 1e-100 to 1e100"
+      :bad_cutoff => "a cutoff has to be a finite number from 0 up"
       :wrong_label_count(nodes, labels) => "the graph has {nodes} nodes, but got {labels} labels"
       :not_finite(node) => "node {node} has a number that isn't finite"
       :unknown_category(name) => "no node has the category \"{name}\""

@@ -96,6 +96,7 @@ test message {
   :unknown_name(0, "owl")  => `edge 0 uses the name "owl", which no node has`
   :repeated_name("fox")    => `two nodes are named "fox"`
   :bad_weight(3)           => "edge 3 has a weight that isn't from 1e-100 to 1e100"
+  :bad_cutoff              => "a cutoff has to be a finite number from 0 up"
   :wrong_label_count(3, 2) => "the graph has 3 nodes, but got 2 labels"
   :not_finite(4)           => "node 4 has a number that isn't finite"
   :unknown_category("B")   => `no node has the category "B"`

@@ -1,7 +1,7 @@
 // Small graphs for the other tests. There are few nodes and labels, so that loops, repeated edges
 // and ties are common.
 import big { Integer }
-import wholinks { Categorized, Direction, Graph }
+import wholinks { Categorized, Cutoff, Direction, Graph }
 
 pub const node_count = 6
 
@@ -77,6 +77,28 @@ pub fn WeightedSample.whole_and_repeated(self) -> (Categorized, Categorized) {
     Categorized.new(Graph.weighted(@direction, node_count, whole), labels),
     Categorized.new(Graph.new(@direction, node_count, repeated), labels),
   )
+}
+
+// A graph with a cutoff among its weights, which is often exactly what one of its steps weighs.
+pub type Weighing = as_drawn | whole | repeated
+pub data CutSample { sample: WeightedSample, weighing: Weighing, edge: u8, is_just_above: Bool }
+
+pub fn CutSample.categorized(self) -> Categorized {
+  match @weighing {
+    :as_drawn => @sample.categorized()
+    :whole => @sample.whole_and_repeated().0
+    :repeated => @sample.whole_and_repeated().1
+  }
+}
+
+pub fn CutSample.cutoff(self) -> Cutoff {
+  weight = if @weighing is :as_drawn and not @sample.edges.is_empty() {
+    @sample.edges[Int(@edge) % @sample.edges.size].2.value()
+  } else {
+    F64(@edge % 6)
+  }
+
+  Cutoff(if @is_just_above { F64.from_bits(weight.bits() + 1) } else { weight })
 }
 
 // Every finite float is a whole number of 2^-1074.
