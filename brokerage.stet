@@ -2,7 +2,8 @@
 //
 // A hub with 100,000 neighbors has ten billion paths. So all the two-step paths through a node are
 // counted from the kinds of its neighbors, and those that aren't open are then taken away one by
-// one. That takes about as long as searching the graph for triangles, even if it has none.
+// one. That takes about as long as searching the graph for triangles, even if it has none. A
+// cutoff only shortens the broker's two lists of neighbors before that starts.
 // proofs/brokerage.stet says why it's right.
 
 part of wholinks
@@ -33,24 +34,24 @@ fn RoleCounts.add(edit self, role: Role, paths: Int) {
   @counts[Int(role)] += paths
 }
 
-// Returns the counts for each node, of the paths that `open_paths` lists for it.
-pub fn Categorized.brokerage(self) -> List<RoleCounts> {
+// Returns the counts for each node, of the paths that `open_paths` lists for it with that cutoff.
+pub fn Categorized.brokerage(self, cutoff: Cutoff = no_cutoff) -> List<RoleCounts> {
   claim result.size == @graph.node_count
   claim every broker, counts in result {
-    every role: Role { counts.of_role(role) == @credit(broker, role) }
+    every role: Role { counts.of_role(role) == @credit(broker, role, cutoff) }
   }
 
   var counter = PathCounter.new(self)
-  List.filled_by(@graph.node_count, broker => counter.open_paths(self, broker))
+  List.filled_by(@graph.node_count, broker => counter.open_paths(self, broker, cutoff))
 }
 
 // Returns the counts for the whole graph.
-pub fn Categorized.total_brokerage(self) -> RoleCounts {
-  claim every role: Role { result.of_role(role) == @total_credit(role) }
+pub fn Categorized.total_brokerage(self, cutoff: Cutoff = no_cutoff) -> RoleCounts {
+  claim every role: Role { result.of_role(role) == @total_credit(role, cutoff) }
 
   var counter = PathCounter.new(self), total = RoleCounts {}
   for broker in 0..@graph.node_count {
-    counts = counter.open_paths(self, broker)
+    counts = counter.open_paths(self, broker, cutoff)
     for role in Role.all { total.add(role, counts.of_role(role)) }
   }
 
@@ -77,29 +78,54 @@ fn PathCounter.new(network: Categorized) -> PathCounter {
 // Roughly how many nodes can be scanned in the time of one binary search.
 const scans_per_search = 8
 
-fn PathCounter.open_paths(edit self, network: Categorized, broker: Int) -> RoleCounts {
+fn PathCounter.open_paths(
+  edit self,
+  network: Categorized,
+  broker: Int,
+  cutoff: Cutoff,
+) -> RoleCounts {
   proved require 0 <= broker < network.graph.node_count and @is_clear_for(network)
   claim @is_clear_for(network)
-  claim every role: Role { result.of_role(role) == network.credit(broker, role) }
+  claim every role: Role { result.of_role(role) == network.credit(broker, role, cutoff) }
 
   sources = network.graph.predecessors[broker]
   targets = network.graph.successors[broker]
-  var counts = @all_paths(network, broker)
+  if cutoff.keeps_all() { return @open_between(network, sources, broker, targets) }
+
+  kept_sources = cutoff.kept_neighbors(sources, network.graph.steps_in.get(broker))
+  kept_targets = cutoff.kept_neighbors(targets, network.graph.steps_out.get(broker))
+  @open_between(network, kept_sources, broker, kept_targets)
+}
+
+// Counts the open paths from some of a broker's predecessors to some of its successors.
+fn PathCounter.open_between(
+  edit self,
+  network: Categorized,
+  sources: [Int],
+  broker: Int,
+  targets: [Int],
+) -> RoleCounts {
+  proved require network.graph.are_neighbors(sources, broker, targets) and @is_clear_for(network)
+  claim @is_clear_for(network)
+  claim every role: Role {
+    result.of_role(role) == network.open_pairs(sources, broker, targets, role)
+  }
+
+  var counts = @all_paths(network, sources, broker, targets)
 
   set_each(edit @is_target, targets, true)
   for at, source in sources {
     invariant every role: Role {
       counts.of_role(role)
-        == network.open_from_all(sources[..at], broker, role)
+        == network.open_pairs(sources[..at], broker, targets, role)
           + pairs_in_role(network.kinds, role, sources[at..], broker, targets)
     }
 
-    @remove_closed(edit counts, network, source, broker)
-    proof what_is_left_is_open(network, source, broker)
+    @remove_closed(edit counts, network, source, broker, targets)
+    proof what_is_left_is_open(network, source, broker, targets)
   }
 
   set_each(edit @is_target, targets, false)
-  proof only_predecessors_start_paths(network, broker)
   counts
 }
 
@@ -118,21 +144,20 @@ fn PathCounter.remove_closed(
   network: Categorized,
   source: Int,
   broker: Int,
+  targets: [Int],
 ) {
   proved require 0 <= source < network.graph.node_count and 0 <= broker < network.graph.node_count
-  proved require every node, is_marked in @is_target {
-    is_marked == network.graph.successors[broker].has(node)
-  }
+  proved require is_rising(targets)
+  proved require every node, is_marked in @is_target { is_marked == targets.has(node) }
 
   claim every role: Role {
     counts.of_role(role)
       == (old counts).of_role(role)
-        - network.round_trips(source, broker, role)
-        - network.shortcuts(source, broker, role)
+        - network.round_trips(source, broker, targets, role)
+        - network.shortcuts(source, broker, targets, role)
   }
 
   kinds = network.kinds
-  targets = network.graph.successors[broker]
 
   // A round trip isn't a path.
   if @is_target[source] {
@@ -141,8 +166,10 @@ fn PathCounter.remove_closed(
 
   spec before = counts
 
-  // Scanning a hub's successors for each of its small neighbors would take quadratic time.
+  // A direct edge closes a path even if it's below the cutoff.
   direct = network.graph.successors[source]
+
+  // Scanning a hub's successors for each of its small neighbors would take quadratic time.
   if direct.size <= targets.size * scans_per_search {
     for at, target in direct {
       invariant every role: Role {
@@ -172,22 +199,20 @@ fn PathCounter.remove_closed(
   }
 }
 
-// Counts every pair of a predecessor and a successor, whether or not it makes an open path.
-fn PathCounter.all_paths(edit self, network: Categorized, broker: Int) -> RoleCounts {
+// Counts every pair of a source and a target, whether or not it makes an open path.
+fn PathCounter.all_paths(
+  edit self,
+  network: Categorized,
+  sources: [Int],
+  broker: Int,
+  targets: [Int],
+) -> RoleCounts {
   proved require 0 <= broker < network.graph.node_count and @is_clear_for(network)
   claim @is_clear_for(network)
   claim every role: Role {
-    result.of_role(role) == pairs_in_role(
-      network.kinds,
-      role,
-      network.graph.predecessors[broker],
-      broker,
-      network.graph.successors[broker],
-    )
+    result.of_role(role) == pairs_in_role(network.kinds, role, sources, broker, targets)
   }
 
-  sources = network.graph.predecessors[broker]
-  targets = network.graph.successors[broker]
   var counts = RoleCounts {}
 
   if network.kinds[broker] is some(own) {
@@ -246,21 +271,29 @@ fn PathCounter.all_paths(edit self, network: Categorized, broker: Int) -> RoleCo
 // The public claims above are written in terms of these definitions.
 
 // The credit that a broker is due: one for each pair of nodes that it joins by an open path in that
-// role. This tries every pair against the edges as they were given.
-spec fn Categorized.credit(self, broker: Int, role: Role) -> Int {
-  range_list(0, @graph.node_count).sum(source => @open_from(source, broker, role))
+// role, with no weak step. This tries every pair against the edges as they were given.
+spec fn Categorized.credit(self, broker: Int, role: Role, cutoff: Cutoff) -> Int {
+  range_list(0, @graph.node_count).sum(source => @open_from(source, broker, role, cutoff))
 }
 
-spec fn Categorized.open_from(self, source: Int, broker: Int, role: Role) -> Int {
-  range_list(0, @graph.node_count).count(target => @earns(source, broker, target, role))
+spec fn Categorized.open_from(self, source: Int, broker: Int, role: Role, cutoff: Cutoff) -> Int {
+  range_list(0, @graph.node_count).count(target => @earns(source, broker, target, role, cutoff))
 }
 
-spec fn Categorized.earns(self, source: Int, broker: Int, target: Int, role: Role) -> Bool {
-  @graph.is_open(source, broker, target) and has_role(@kinds, role, source, broker, target)
+spec fn Categorized.earns(
+  self,
+  source: Int,
+  broker: Int,
+  target: Int,
+  role: Role,
+  cutoff: Cutoff,
+) -> Bool {
+  @graph.is_open_and_kept(source, broker, target, cutoff)
+    and has_role(@kinds, role, source, broker, target)
 }
 
-spec fn Categorized.total_credit(self, role: Role) -> Int {
-  range_list(0, @graph.node_count).sum(broker => @credit(broker, role))
+spec fn Categorized.total_credit(self, role: Role, cutoff: Cutoff) -> Int {
+  range_list(0, @graph.node_count).sum(broker => @credit(broker, role, cutoff))
 }
 
 spec fn has_role(kinds: [Int?], role: Role, source: Int, broker: Int, target: Int) -> Bool {

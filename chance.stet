@@ -169,7 +169,7 @@ pub fn Categorized.test_brokers<E>(
   var outcomes = brokers.map(broker => {
     invariant counter.is_clear_for(self)
 
-    tests_by_role(counter.open_paths(self, broker))
+    tests_by_role(counter.open_paths(self, broker, no_cutoff))
   })
 
   for round in 0..rounds {
@@ -183,7 +183,7 @@ pub fn Categorized.test_brokers<E>(
       invariant every i in 0..at { @are_tests_of_credit(outcomes[i], brokers[i], round + 1) }
       invariant every i in at..brokers.size { @are_tests_of_credit(outcomes[i], brokers[i], round) }
 
-      counts = counter.open_paths(network, broker)
+      counts = counter.open_paths(network, broker, no_cutoff)
       proof credit_is_from_a_shuffle(self, network, broker, counts)
       record_by_role(edit outcomes[at], counts)
     }
@@ -244,7 +244,12 @@ spec fn Categorized.is_shuffled_credit(self, score: F64, broker: Int?, role: Rol
 }
 
 spec fn Categorized.is_credit(self, score: F64, broker: Int?, role: Role) -> Bool {
-  due = if broker is some(node) { @credit(node, role) } else { @total_credit(role) }
+  due = if broker is some(node) {
+    @credit(node, role, no_cutoff)
+  } else {
+    @total_credit(role, no_cutoff)
+  }
+
   any paths: Int { paths == due and identical(score, F64(paths)) }
 }
 

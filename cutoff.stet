@@ -32,6 +32,10 @@ fn Cutoff.kept_positions(self, others: [Int], steps: read List<F64>?) -> List<In
   kept
 }
 
+fn Cutoff.kept_neighbors(self, others: [Int], steps: read List<F64>?) -> List<Int> {
+  @kept_positions(others, steps).map(at => others[at])
+}
+
 // The claims about cutoffs are written in terms of these definitions.
 
 spec fn Graph.is_open_and_kept(

@@ -102,17 +102,45 @@ spec fn Categorized.targets_of(self, node: Int) -> [Int] {
   if 0 <= node < @graph.successors.size { @graph.successors[node] } else { [] }
 }
 
-spec fn Categorized.round_trips(self, source: Int, broker: Int, role: Role) -> Int {
-  Int(@targets_of(broker).has(source) and has_role(@kinds, role, source, broker, source))
+spec fn Categorized.round_trips(self, source: Int, broker: Int, targets: [Int], role: Role) -> Int {
+  Int(targets.has(source) and has_role(@kinds, role, source, broker, source))
 }
 
 // The paths from one source that a direct edge closes.
-spec fn Categorized.shortcuts(self, source: Int, broker: Int, role: Role) -> Int {
-  shared_in_role(@kinds, role, source, broker, @targets_of(broker), @targets_of(source))
+spec fn Categorized.shortcuts(self, source: Int, broker: Int, targets: [Int], role: Role) -> Int {
+  shared_in_role(@kinds, role, source, broker, targets, @targets_of(source))
 }
 
-spec fn Categorized.open_from_all(self, sources: [Int], broker: Int, role: Role) -> Int {
-  sources.sum(source => @open_from(source, broker, role))
+// The open paths from one source that have a role, however weak their steps.
+spec fn Categorized.open_targets(
+  self,
+  source: Int,
+  broker: Int,
+  targets: [Int],
+  role: Role,
+) -> Int {
+  targets.count(
+    target => @graph.is_open(source, broker, target)
+      and has_role(@kinds, role, source, broker, target)
+  )
+}
+
+spec fn Categorized.open_pairs(
+  self,
+  sources: [Int],
+  broker: Int,
+  targets: [Int],
+  role: Role,
+) -> Int {
+  sources.sum(source => @open_targets(source, broker, targets, role))
+}
+
+// The lists have some or all of a broker's predecessors and successors.
+spec fn Graph.are_neighbors(self, sources: [Int], broker: Int, targets: [Int]) -> Bool {
+  0 <= broker < @node_count
+    and is_rising(targets)
+    and (every source in sources { @predecessors[broker].has(source) })
+    and every target in targets { @successors[broker].has(target) }
 }
 
 // Two lists without repeats have the same sum, if the nodes that only one has add nothing.
@@ -162,77 +190,23 @@ proof fn range_has_each_node_once(node_count: Int) {
   claim every node in 0..node_count { range_list(0, node_count).has(node) }
 }
 
-proof fn only_successors_end_paths(network: Categorized, source: Int, broker: Int, role: Role) {
-  require 0 <= broker < network.graph.node_count
-
-  spec targets = network.targets_of(broker)
-  claim network.open_from(source, broker, role)
-    == targets.count(target => network.earns(source, broker, target, role))
-
-  range_has_each_node_once(network.graph.node_count)
-
-  count_over_shared(
-    targets,
-    range_list(0, network.graph.node_count),
-    target => network.earns(source, broker, target, role),
-  )
-}
-
 // Each path from a predecessor is a round trip, or closed by a direct edge, or open.
-proof fn what_is_left_is_open(network: Categorized, source: Int, broker: Int) {
+proof fn what_is_left_is_open(network: Categorized, source: Int, broker: Int, targets: [Int]) {
   require 0 <= broker < network.graph.node_count, 0 <= source < network.graph.node_count
   require network.graph.predecessors[broker].has(source)
-
-  spec targets = network.targets_of(broker)
+  require is_rising(targets), every target in targets { network.targets_of(broker).has(target) }
   claim every role: Role {
     targets_in_role(network.kinds, role, source, broker, targets)
-      == network.round_trips(source, broker, role)
-        + network.shortcuts(source, broker, role)
-        + network.open_from(source, broker, role)
-  } by {
-    only_successors_end_paths(network, source, broker, role)
-    split_targets(network, source, broker, role, targets.size)
+      == network.round_trips(source, broker, targets, role)
+        + network.shortcuts(source, broker, targets, role)
+        + network.open_targets(source, broker, targets, role)
   }
-}
-
-// The same, for the broker's first few targets.
-proof fn split_targets(network: Categorized, source: Int, broker: Int, role: Role, done: Int) {
-  require 0 <= broker < network.graph.node_count, 0 <= source < network.graph.node_count
-  require network.graph.predecessors[broker].has(source)
-  require 0 <= done <= network.targets_of(broker).size
-
-  spec targets = network.targets_of(broker)[..done]
-  claim targets_in_role(network.kinds, role, source, broker, targets)
-    == Int(targets.has(source) and has_role(network.kinds, role, source, broker, source))
-      + shared_in_role(network.kinds, role, source, broker, targets, network.targets_of(source))
-      + targets.count(target => network.earns(source, broker, target, role))
 
   if targets.last() is some(last) {
-    split_targets(network, source, broker, role, done - 1)
+    what_is_left_is_open(network, source, broker, targets[..targets.size - 1])
 
     // This ties the lists of neighbors to the edges as they were given.
     prove network.graph.is_open(source, broker, last)
       == (last != source and not network.targets_of(source).has(last))
-  }
-}
-
-proof fn only_predecessors_start_paths(network: Categorized, broker: Int) {
-  require 0 <= broker < network.graph.node_count
-
-  spec sources = network.graph.predecessors[broker]
-  claim every role: Role {
-    network.open_from_all(sources, broker, role) == network.credit(broker, role)
-  } by {
-    range_has_each_node_once(network.graph.node_count)
-
-    prove every source in 0..network.graph.node_count {
-      sources.has(source) or network.open_from(source, broker, role) == 0
-    }
-
-    sum_over_shared(
-      sources,
-      range_list(0, network.graph.node_count),
-      source => network.open_from(source, broker, role),
-    )
   }
 }

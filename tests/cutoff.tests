@@ -1,8 +1,27 @@
-import wholinks { Categorized, Cutoff, OpenPath, Role }
+import random
+import wholinks { Categorized, Cutoff, Direction, Role }
 import ./samples { CutSample, citations, journals, lettered, node_count, weighted }
 
-// Each path as its source, broker, target, role and strength.
+fn expect_counts_of_listed_paths(network: Categorized, cutoff: Cutoff) {
+  by_node = network.brokerage(cutoff)
+  expect by_node.size == network.graph.node_count
+  for broker, counts in by_node {
+    paths = network.open_paths(broker, cutoff)
+    for role in Role.all {
+      expect counts.of_role(role) == paths.count(path => path.role == role)
+    }
+  }
+
+  total = network.total_brokerage(cutoff)
+  for role in Role.all {
+    expect total.of_role(role) == by_node.sum(counts => counts.of_role(role))
+  }
+}
+
+// Gives each path's source, broker, target, role and strength, and checks that the counts agree.
 fn listed(network: Categorized, cutoff: F64) -> List<(Int, Int, Int, Role, F64)> {
+  expect_counts_of_listed_paths(network, Cutoff(cutoff))
+
   var paths = List<(Int, Int, Int, Role, F64)>()
   for broker in 0..network.graph.node_count {
     for path in network.open_paths(broker, Cutoff(cutoff)) {
@@ -18,6 +37,8 @@ test "a cutoff of 5 leaves the journals three paths, and their table and score" 
   expect listed(fields, 5.0)
     == [(3, 0, 1, :gatekeeper, 5.0), (4, 0, 1, :unlabeled, 7.5), (2, 3, 0, :representative, 5.0)]
 
+  expect Role.all.map(role => fields.total_brokerage(Cutoff(5.0)).of_role(role))
+    == [0, 1, 1, 0, 0, 1]
   expect fields.mixing().links().sum(link => link.edges) == 7
   expect fields.assortativity()?.to_fixed(9) == "0.856630824"
 }
@@ -31,6 +52,14 @@ test "one graph takes several cutoffs, in any order" {
     for broker in 0..5 {
       expect fields.open_paths(broker, Cutoff(cutoff)) == fields.open_paths(broker)
     }
+  }
+
+  for total in [
+    fields.total_brokerage(Cutoff(2.0)),
+    fields.total_brokerage(Cutoff(0.0)),
+    fields.total_brokerage(),
+  ] {
+    expect Role.all.map(role => total.of_role(role)) == [0, 2, 3, 1, 0, 2]
   }
 }
 
@@ -88,4 +117,41 @@ test "a cutoff lists what sifting the paths by hand leaves" (sample: CutSample) 
     expect network.open_paths(broker, cutoff)
       == network.open_paths(broker).filter(path => path.strength >= cutoff.weight)
   }
+}
+
+test "the counts are those of the paths that a cutoff leaves" (sample: CutSample) {
+  expect_counts_of_listed_paths(sample.categorized(), sample.cutoff())
+}
+
+test "a cutoff is right for every directed graph of three nodes with weak and strong edges" {
+  letters = each("aaa", "aab", "abc", "ab.")
+  pairs = [(0, 1), (0, 2), (1, 0), (1, 2), (2, 0), (2, 1)]
+  for chosen in 0..3.pow(pairs.size) {
+    var edges = List<(Int, Int, F64)>()
+    for digit, (source, target) in pairs {
+      weight = chosen / 3.pow(digit) % 3
+      if weight > 0 { edges.push((source, target, F64(weight))) }
+    }
+
+    network = weighted(:directed, letters, edges)
+    expect listed(network, 2.0) == listed(network, 0.0).filter(path => path.4 == 2.0)
+  }
+}
+
+// Only a graph like this reaches the binary search.
+test "the counts that a cutoff leaves are right around a hub" (direction: Direction, seed: u32) {
+  var rng = random.new(seed), letters = "", edges = List<(Int, Int, F64)>()
+  for node in 0..40 {
+    letters.push_char(['a', 'b', 'c', '.'][rng.below(4)])
+    if rng.chance(0.8) { edges.push((0, node, F64(1 + rng.below(3)))) }
+    for _ in 0..2 { edges.push((node, rng.below(40), F64(1 + rng.below(3)))) }
+  }
+
+  expect_counts_of_listed_paths(weighted(direction, letters, edges), Cutoff(2.0))
+}
+
+test "a hub's ten billion paths are counted without visiting them" {
+  edges = List.filled_by(200_000, leaf => (0, leaf + 1, if leaf % 2 == 0 { 1.0 } else { 10.0 }))
+  counts = weighted(:undirected, "a".repeat(200_001), edges).brokerage(Cutoff(10.0))[0]
+  expect counts.of_role(:coordinator) == 9_999_900_000 and counts.total() == 9_999_900_000
 }
