@@ -130,21 +130,23 @@ pub fn Measured.test_assortativity<E>(
   outcome
 }
 
-// Compares the whole graph's count for each role with its counts in `rounds` shuffles.
+// Compares the whole graph's count for each role with its counts in `rounds` shuffles. A cutoff
+// applies to the real labels and to every shuffle.
 pub fn Categorized.test_brokerage<E>(
   self,
   rounds: Size,
   below: fn(Int) -> Int fails E,
+  cutoff: Cutoff = no_cutoff,
 ) -> Map<Role, ShuffleTest> fails Problem | E uses nothing {
-  claim if succeeds { @are_tests_of_credit(result, none, rounds) }
+  claim if succeeds { @are_tests_of_credit(result, none, rounds, cutoff) }
 
-  var outcomes = tests_by_role(@total_brokerage()), network = copy self
+  var outcomes = tests_by_role(@total_brokerage(cutoff)), network = copy self
   for round in 0..rounds {
-    invariant @are_tests_of_credit(outcomes, none, round)
+    invariant @are_tests_of_credit(outcomes, none, round, cutoff)
 
     network.shuffle(below)
-    counts = network.total_brokerage()
-    proof credit_is_from_a_shuffle(self, network, none, counts)
+    counts = network.total_brokerage(cutoff)
+    proof credit_is_from_a_shuffle(self, network, none, cutoff, counts)
     record_by_role(edit outcomes, counts)
   }
 
@@ -158,33 +160,39 @@ pub fn Categorized.test_brokers<E>(
   brokers: [Int],
   rounds: Size,
   below: fn(Int) -> Int fails E,
+  cutoff: Cutoff = no_cutoff,
 ) -> List<Map<Role, ShuffleTest>> fails Problem | E uses nothing {
   require every broker in brokers { 0 <= broker < @graph.node_count }
   claim if succeeds {
     result.size == brokers.size
-      and every at, broker in brokers { @are_tests_of_credit(result[at], broker, rounds) }
+      and every at, broker in brokers { @are_tests_of_credit(result[at], broker, rounds, cutoff) }
   }
 
   var counter = PathCounter.new(self), network = copy self
   var outcomes = brokers.map(broker => {
     invariant counter.is_clear_for(self)
 
-    tests_by_role(counter.open_paths(self, broker, no_cutoff))
+    tests_by_role(counter.open_paths(self, broker, cutoff))
   })
 
   for round in 0..rounds {
     invariant network.is_arrangement_of(self)
     invariant counter.is_clear_for(self) and outcomes.size == brokers.size
-    invariant every i, tests in outcomes { @are_tests_of_credit(tests, brokers[i], round) }
+    invariant every i, tests in outcomes { @are_tests_of_credit(tests, brokers[i], round, cutoff) }
 
     network.shuffle(below)
     for at, broker in brokers {
       invariant counter.is_clear_for(self) and outcomes.size == brokers.size
-      invariant every i in 0..at { @are_tests_of_credit(outcomes[i], brokers[i], round + 1) }
-      invariant every i in at..brokers.size { @are_tests_of_credit(outcomes[i], brokers[i], round) }
+      invariant every i in 0..at {
+        @are_tests_of_credit(outcomes[i], brokers[i], round + 1, cutoff)
+      }
 
-      counts = counter.open_paths(network, broker, no_cutoff)
-      proof credit_is_from_a_shuffle(self, network, broker, counts)
+      invariant every i in at..brokers.size {
+        @are_tests_of_credit(outcomes[i], brokers[i], round, cutoff)
+      }
+
+      counts = counter.open_paths(network, broker, cutoff)
+      proof credit_is_from_a_shuffle(self, network, broker, cutoff, counts)
       record_by_role(edit outcomes[at], counts)
     }
   }
@@ -225,30 +233,33 @@ spec fn Categorized.are_tests_of_credit(
   outcomes: Map<Role, ShuffleTest>,
   broker: Int?,
   rounds: Int,
+  cutoff: Cutoff,
 ) -> Bool {
   every role: Role {
     outcomes.get(role) is some(outcome)
       and outcome.observed is some(observed)
-      and @is_credit(observed, broker, role)
+      and @is_credit(observed, broker, role, cutoff)
       and outcome.scores.size == rounds
       and outcome.undefined_rounds == 0
-      and every score in outcome.scores { @is_shuffled_credit(score, broker, role) }
+      and every score in outcome.scores { @is_shuffled_credit(score, broker, role, cutoff) }
   }
 }
 
-spec fn Categorized.is_shuffled_credit(self, score: F64, broker: Int?, role: Role) -> Bool {
+spec fn Categorized.is_shuffled_credit(
+  self,
+  score: F64,
+  broker: Int?,
+  role: Role,
+  cutoff: Cutoff,
+) -> Bool {
   opaque
   any other: Categorized {
-    other.is_arrangement_of(self) and other.is_credit(score, broker, role)
+    other.is_arrangement_of(self) and other.is_credit(score, broker, role, cutoff)
   }
 }
 
-spec fn Categorized.is_credit(self, score: F64, broker: Int?, role: Role) -> Bool {
-  due = if broker is some(node) {
-    @credit(node, role, no_cutoff)
-  } else {
-    @total_credit(role, no_cutoff)
-  }
+spec fn Categorized.is_credit(self, score: F64, broker: Int?, role: Role, cutoff: Cutoff) -> Bool {
+  due = if broker is some(node) { @credit(node, role, cutoff) } else { @total_credit(role, cutoff) }
 
   any paths: Int { paths == due and identical(score, F64(paths)) }
 }

@@ -1,6 +1,6 @@
 // Rules that span several calls. They're proved through the public calls, as a user would make
 // them.
-import ./wholinks { Categorized, Measured, Problem, Role }
+import ./wholinks { Categorized, Cutoff, Measured, Problem, Role }
 
 // Looking up the labels of any two nodes gives the number of edges between those labels.
 pub proof fn counts_by_name_are_right(network: Categorized, a: Int, b: Int) {
@@ -58,23 +58,28 @@ pub fn assortativity_tests_succeed(
   _ = sizes.test_assortativity(rounds, n => next_below(edit numbers, n))
 }
 
-pub fn a_brokerage_test_succeeds(kinds: Categorized, rounds: Size, edit numbers: List<Int>)
-    fails Problem {
+pub fn a_brokerage_test_succeeds(
+  kinds: Categorized,
+  rounds: Size,
+  cutoff: Cutoff,
+  edit numbers: List<Int>,
+) fails Problem {
   claim succeeds
 
-  _ = kinds.test_brokerage(rounds, n => next_below(edit numbers, n))
+  _ = kinds.test_brokerage(rounds, n => next_below(edit numbers, n), cutoff)
 }
 
 pub fn a_test_of_brokers_succeeds(
   kinds: Categorized,
   brokers: [Int],
   rounds: Size,
+  cutoff: Cutoff,
   edit numbers: List<Int>,
 ) fails Problem {
   require every broker in brokers { 0 <= broker < kinds.graph.node_count }
   claim succeeds
 
-  _ = kinds.test_brokers(brokers, rounds, n => next_below(edit numbers, n))
+  _ = kinds.test_brokers(brokers, rounds, n => next_below(edit numbers, n), cutoff)
 }
 
 // Stands for every valid source of random numbers, since some list gives any series of answers.
@@ -95,12 +100,13 @@ pub fn shuffle_with_any_source(
   edit sizes: Measured,
   brokers: [Int],
   rounds: Size,
+  cutoff: Cutoff,
   edit numbers: List<Int>,
 ) fails Problem | OutOfNumbers {
   require every broker in brokers { 0 <= broker < kinds.graph.node_count }
 
-  _ = kinds.test_brokers(brokers, rounds, _ => next_number(edit numbers))
-  _ = kinds.test_brokerage(rounds, _ => next_number(edit numbers))
+  _ = kinds.test_brokers(brokers, rounds, _ => next_number(edit numbers), cutoff)
+  _ = kinds.test_brokerage(rounds, _ => next_number(edit numbers), cutoff)
   _ = kinds.test_assortativity(rounds, _ => next_number(edit numbers))
   _ = sizes.test_assortativity(rounds, _ => next_number(edit numbers))
   kinds.shuffle(_ => next_number(edit numbers))

@@ -7,11 +7,15 @@ proof fn credit_is_from_a_shuffle(
   real: Categorized,
   moved: Categorized,
   broker: Int?,
+  cutoff: Cutoff,
   counts: RoleCounts,
 ) {
   require moved.is_arrangement_of(real)
-  require every role: Role { moved.is_credit(F64(counts.of_role(role)), broker, role) }
+  require every role: Role {
+    moved.is_credit(F64(counts.of_role(role)), broker, role, cutoff)
+  }
+
   claim every role: Role {
-    real.is_shuffled_credit(F64(counts.of_role(role)), broker, role)
+    real.is_shuffled_credit(F64(counts.of_role(role)), broker, role, cutoff)
   }
 }

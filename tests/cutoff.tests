@@ -1,5 +1,5 @@
 import random
-import wholinks { Categorized, Cutoff, Direction, Role }
+import wholinks { Categorized, Cutoff, Direction, Role, ShuffleTest }
 import ./samples { CutSample, citations, journals, lettered, node_count, weighted }
 
 fn expect_counts_of_listed_paths(network: Categorized, cutoff: Cutoff) {
@@ -154,4 +154,46 @@ test "a hub's ten billion paths are counted without visiting them" {
   edges = List.filled_by(200_000, leaf => (0, leaf + 1, if leaf % 2 == 0 { 1.0 } else { 10.0 }))
   counts = weighted(:undirected, "a".repeat(200_001), edges).brokerage(Cutoff(10.0))[0]
   expect counts.of_role(:coordinator) == 9_999_900_000 and counts.total() == 9_999_900_000
+}
+
+test "a cutoff applies to the journals' real labels and to every shuffle" {
+  fields = journals(citations)
+  roles = fields.test_brokers([0], 3, _ => 0, Cutoff(5.0))[0]
+  expect roles[:gatekeeper].observed == 1.0 and roles[:gatekeeper].scores == [0.0, 1.0, 0.0]
+  expect roles[:representative].observed == 0.0 and roles[:representative].scores == [1.0, 0.0, 1.0]
+
+  whole = fields.test_brokerage(3, _ => 0, Cutoff(5.0))
+  expect whole[:gatekeeper].observed == 1.0 and whole[:gatekeeper].scores == [1.0, 1.0, 1.0]
+  expect whole[:consultant].observed == 0.0 and whole[:consultant].scores == [0.0, 0.0, 0.0]
+}
+
+test "with a cutoff, each test records what shuffling by hand gives" (
+  sample: CutSample,
+  seed: u32,
+) {
+  var network = sample.categorized(), rngs = [random.new(seed); 3]
+  (cutoff, brokers) = (sample.cutoff(), [4, 0, 4])
+  whole = network.test_brokerage(3, n => rngs[0].below(n), cutoff)
+  by_broker = network.test_brokers(brokers, 3, n => rngs[1].below(n), cutoff)
+
+  // The real labels come first, and then the three shuffles.
+  var arrangements: List<Categorized> = [network]
+  for _ in 0..3 {
+    network.shuffle(n => rngs[2].below(n))
+    arrangements.push(network)
+  }
+
+  for role in Role.all {
+    expect_recorded(whole[role], arrangements.map(it => it.total_brokerage(cutoff).of_role(role)))
+    for at, broker in brokers {
+      expect_recorded(
+        by_broker[at][role],
+        arrangements.map(it => it.brokerage(cutoff)[broker].of_role(role)),
+      )
+    }
+  }
+}
+
+fn expect_recorded(outcome: ShuffleTest, counts: [Int]) {
+  expect outcome.observed == F64(counts[0]) and outcome.scores == counts[1..].map(n => F64(n))
 }
