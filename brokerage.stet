@@ -88,13 +88,14 @@ fn PathCounter.open_paths(
   claim @is_clear_for(network)
   claim every role: Role { result.of_role(role) == network.credit(broker, role, cutoff) }
 
-  sources = network.graph.predecessors[broker]
-  targets = network.graph.successors[broker]
-  if cutoff.keeps_all() { return @open_between(network, sources, broker, targets) }
+  graph = network.graph
+  if cutoff.keeps_all() {
+    return @open_between(network, graph.predecessors[broker], broker, graph.successors[broker])
+  }
 
-  kept_sources = cutoff.kept_neighbors(sources, network.graph.steps_in.get(broker))
-  kept_targets = cutoff.kept_neighbors(targets, network.graph.steps_out.get(broker))
-  @open_between(network, kept_sources, broker, kept_targets)
+  into = graph.kept_steps(broker, :inward, cutoff)
+  onward = graph.kept_steps(broker, :outward, cutoff)
+  @open_between(network, into.nodes, broker, onward.nodes)
 }
 
 // Counts the open paths from some of a broker's predecessors to some of its successors.

@@ -19,21 +19,26 @@ pub fn Cutoff.new(weight: F64) -> Cutoff fails Problem {
 
 fn Cutoff.keeps_all(self) -> Bool { @weight == 0.0 }
 
-fn Cutoff.keeps(self, step: F64) -> Bool { @keeps_all() or not (step < @weight) }
+// The steps that lead to a broker, or those that lead on from it.
+type Side = inward | outward
 
-// Returns the positions among a node's neighbors of those whose steps aren't weak.
-fn Cutoff.kept_positions(self, others: [Int], steps: read List<F64>?) -> List<Int> {
-  var kept = List<Int>()
-  kept.reserve(others.size)
-  for at in 0..others.size {
-    if @keeps(step_weight(steps, at)) { kept.push(at) }
+// Some of a broker's neighbors on one side, in order, and the weight of each one's step.
+data Steps { nodes: List<Int> = [], weights: List<F64> = [] }
+
+fn Graph.kept_steps(self, broker: Int, side: Side, cutoff: Cutoff) -> Steps {
+  others = if side is :inward { @predecessors[broker] } else { @successors[broker] }
+  steps = if side is :inward { @steps_in.get(broker) } else { @steps_out.get(broker) }
+  var kept = Steps {}
+  kept.nodes.reserve(others.size)
+  kept.weights.reserve(others.size)
+  for at, other in others {
+    weight = step_weight(steps, at)
+    if weight < cutoff.weight { continue }
+    kept.nodes.push(other)
+    kept.weights.push(weight)
   }
 
   kept
-}
-
-fn Cutoff.kept_neighbors(self, others: [Int], steps: read List<F64>?) -> List<Int> {
-  @kept_positions(others, steps).map(at => others[at])
 }
 
 // The claims about cutoffs are written in terms of these definitions.

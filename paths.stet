@@ -41,30 +41,47 @@ pub fn Categorized.open_paths(self, broker: Int, cutoff: Cutoff = no_cutoff) -> 
   claim is_in_order(result)
   claim every path in result { @graph.has_strength(broker, path) }
 
-  sources = @graph.predecessors[broker]
-  targets = @graph.successors[broker]
-  steps_in = @graph.steps_in.get(broker)
-  steps_out = @graph.steps_out.get(broker)
-  kept_out = cutoff.kept_positions(targets, steps_out)
+  if cutoff.keeps_all() {
+    return @open_between(
+      @graph.predecessors[broker],
+      @graph.steps_in.get(broker),
+      broker,
+      @graph.successors[broker],
+      @graph.steps_out.get(broker),
+    )
+  }
+
+  into = @graph.kept_steps(broker, :inward, cutoff)
+  onward = @graph.kept_steps(broker, :outward, cutoff)
+  @open_between(into.nodes, into.weights, broker, onward.nodes, onward.weights)
+}
+
+// Lists the open paths from some of a broker's predecessors to some of its successors.
+fn Categorized.open_between(
+  self,
+  sources: [Int],
+  steps_in: read List<F64>?,
+  broker: Int,
+  targets: [Int],
+  steps_out: read List<F64>?,
+) -> List<OpenPath> {
   var paths = List<OpenPath>()
   for at, source in sources {
     invariant is_in_order(paths)
     invariant every path in paths { at > 0 and path.source <= sources[at - 1] }
     invariant every from in sources[..at] {
       every to in targets {
-        if @graph.is_open_and_kept(from, broker, to, cutoff) { has_path(paths, from, to) }
+        if @graph.is_open(from, broker, to) { has_path(paths, from, to) }
       }
     }
 
-    if not cutoff.keeps(step_weight(steps_in, at)) { continue }
-    for done, position in kept_out {
+    for position, target in targets {
       invariant is_in_order(paths)
       invariant every path in paths {
         path.source < source
-          or (path.source == source and done > 0 and path.target <= targets[kept_out[done - 1]])
+          or (path.source == source and position > 0 and path.target <= targets[position - 1])
       }
 
-      target = targets[position]
       if source == target or is_listed(@graph.successors[source], target) { continue }
       role = role_of(@kinds[source], @kinds[broker], @kinds[target])
       strength = min(step_weight(steps_in, at), step_weight(steps_out, position))
