@@ -90,11 +90,20 @@ fn PathCounter.open_paths(
 
   graph = network.graph
   if cutoff.keeps_all() {
+    proof no_cutoff_keeps_all(graph, broker, cutoff)
+    proof kept_pairs_earn_the_credit(
+      network,
+      graph.predecessors[broker],
+      broker,
+      graph.successors[broker],
+      cutoff,
+    )
     return @open_between(network, graph.predecessors[broker], broker, graph.successors[broker])
   }
 
   into = graph.kept_steps(broker, :inward, cutoff)
   onward = graph.kept_steps(broker, :outward, cutoff)
+  proof kept_pairs_earn_the_credit(network, into.nodes, broker, onward.nodes, cutoff)
   @open_between(network, into.nodes, broker, onward.nodes)
 }
 

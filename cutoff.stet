@@ -26,13 +26,28 @@ type Side = inward | outward
 data Steps { nodes: List<Int> = [], weights: List<F64> = [] }
 
 fn Graph.kept_steps(self, broker: Int, side: Side, cutoff: Cutoff) -> Steps {
+  proved require 0 <= broker < @node_count and not cutoff.keeps_all()
+  claim @are_kept(result.nodes, broker, side, cutoff)
+  claim @are_weighed(result.nodes, result.weights, broker, side)
+
   others = if side is :inward { @predecessors[broker] } else { @successors[broker] }
   steps = if side is :inward { @steps_in.get(broker) } else { @steps_out.get(broker) }
   var kept = Steps {}
   kept.nodes.reserve(others.size)
   kept.weights.reserve(others.size)
+  proof stored_steps_are_weighed(self, broker, side)
   for at, other in others {
+    invariant is_rising(kept.nodes) and kept.weights.size == kept.nodes.size
+    invariant every node in kept.nodes { at > 0 and node <= others[at - 1] }
+    invariant every i, node in kept.nodes { @is_weight_beside(kept.weights[i], broker, side, node) }
+    invariant every node: Int {
+      kept.nodes.has(node)
+        == (others[..at].has(node) and not @is_weak_beside(broker, side, node, cutoff))
+    }
+
     weight = step_weight(steps, at)
+    prove @is_weight_beside(weight, broker, side, other)
+    proof its_weight_decides(self, weight, broker, side, other, cutoff)
     if weight < cutoff.weight { continue }
     kept.nodes.push(other)
     kept.weights.push(weight)

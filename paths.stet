@@ -33,7 +33,11 @@ fn role_of(source: Int?, broker: Int?, target: Int?) -> Role {
 // With a cutoff, the paths that have a weak step are left out.
 pub fn Categorized.open_paths(self, broker: Int, cutoff: Cutoff = no_cutoff) -> List<OpenPath> {
   require 0 <= broker < @graph.node_count
-  claim every path in result { @is_open_path(broker, path, cutoff) }
+  claim every path in result {
+    @is_open_path(broker, path)
+      and @graph.is_open_and_kept(path.source, broker, path.target, cutoff)
+  }
+
   claim every source: Int, target: Int {
     if @graph.is_open_and_kept(source, broker, target, cutoff) { has_path(result, source, target) }
   }
@@ -42,6 +46,9 @@ pub fn Categorized.open_paths(self, broker: Int, cutoff: Cutoff = no_cutoff) -> 
   claim every path in result { @graph.has_strength(broker, path) }
 
   if cutoff.keeps_all() {
+    proof no_cutoff_keeps_all(@graph, broker, cutoff)
+    proof stored_steps_are_weighed(@graph, broker, :inward)
+    proof stored_steps_are_weighed(@graph, broker, :outward)
     return @open_between(
       @graph.predecessors[broker],
       @graph.steps_in.get(broker),
@@ -65,6 +72,22 @@ fn Categorized.open_between(
   targets: [Int],
   steps_out: read List<F64>?,
 ) -> List<OpenPath> {
+  proved require @graph.are_neighbors(sources, broker, targets) and is_rising(sources)
+  proved require @graph.are_weighed(sources, steps_in, broker, :inward)
+  proved require @graph.are_weighed(targets, steps_out, broker, :outward)
+  claim every path in result {
+    sources.has(path.source) and targets.has(path.target) and @is_open_path(broker, path)
+  }
+
+  claim every source in sources {
+    every target in targets {
+      if @graph.is_open(source, broker, target) { has_path(result, source, target) }
+    }
+  }
+
+  claim is_in_order(result)
+  claim every path in result { @graph.has_strength(broker, path) }
+
   var paths = List<OpenPath>()
   for at, source in sources {
     invariant is_in_order(paths)
@@ -86,7 +109,13 @@ fn Categorized.open_between(
       role = role_of(@kinds[source], @kinds[broker], @kinds[target])
       strength = min(step_weight(steps_in, at), step_weight(steps_out, position))
       path = OpenPath { source, target, role, strength }
-      proof lighter_step_is_the_strength(@graph, broker, at, position, path)
+      proof lighter_step_is_the_strength(
+        @graph,
+        broker,
+        step_weight(steps_in, at),
+        step_weight(steps_out, position),
+        path,
+      )
       paths.push(path)
     }
   }
@@ -105,8 +134,8 @@ spec fn Graph.is_open(self, source: Int, broker: Int, target: Int) -> Bool {
     and not has_edge(@direction, @edges, source, target)
 }
 
-spec fn Categorized.is_open_path(self, broker: Int, path: OpenPath, cutoff: Cutoff) -> Bool {
-  @graph.is_open_and_kept(path.source, broker, path.target, cutoff)
+spec fn Categorized.is_open_path(self, broker: Int, path: OpenPath) -> Bool {
+  @graph.is_open(path.source, broker, path.target)
     and @kinds.get(path.source) is some(source)
     and @kinds.get(broker) is some(own)
     and @kinds.get(path.target) is some(target)

@@ -19,7 +19,7 @@ part paths
 part brokerage
 part shuffling
 part chance
-part proofs/brokerage, proofs/chance, proofs/steps
+part proofs/brokerage, proofs/chance, proofs/cutoff, proofs/steps
 
 // Why some input was refused. Edges and nodes are numbered from 0, in the order they were given.
 pub type Problem =

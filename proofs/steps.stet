@@ -59,29 +59,76 @@ proof fn either_end_gives_the_same_total(
   }
 }
 
+spec fn Graph.neighbors_on(self, broker: Int, side: Side) -> [Int] {
+  if not (0 <= broker < @node_count) { return [] }
+  if side is :inward { @predecessors[broker] } else { @successors[broker] }
+}
+
+spec fn Graph.is_weight_beside(self, total: F64, broker: Int, side: Side, other: Int) -> Bool {
+  if side is :inward {
+    @is_step_weight(total, other, broker)
+  } else {
+    @is_step_weight(total, broker, other)
+  }
+}
+
+// `step_weight` gives the true weight of the step between a broker and each of these nodes.
+spec fn Graph.are_weighed(
+  self,
+  nodes: [Int],
+  steps: read List<F64>?,
+  broker: Int,
+  side: Side,
+) -> Bool {
+  every at, other in nodes {
+    if steps is some(weights) {
+      at < weights.size and @is_weight_beside(weights[at], broker, side, other)
+    } else {
+      @is_weight_beside(1.0, broker, side, other)
+    }
+  }
+}
+
+proof fn stored_steps_are_weighed(graph: Graph, broker: Int, side: Side) {
+  require 0 <= broker < graph.node_count
+  claim if side is :inward {
+    graph.are_weighed(graph.predecessors[broker], graph.steps_in.get(broker), broker, side)
+  } else {
+    graph.are_weighed(graph.successors[broker], graph.steps_out.get(broker), broker, side)
+  }
+
+  prove every at, source in graph.predecessors[broker] {
+    stored_weight(graph.steps_in, broker, at) is some(total)
+      and graph.is_step_weight(total, source, broker)
+  } by {
+    if stored_weight(graph.steps_in, broker, at) is some(total) {
+      either_end_gives_the_same_total(
+        total,
+        graph.edges,
+        graph.weights,
+        graph.direction is :undirected,
+        source,
+        broker,
+      )
+    }
+  }
+
+  prove every at, target in graph.successors[broker] {
+    stored_weight(graph.steps_out, broker, at) is some(total)
+      and graph.is_step_weight(total, broker, target)
+  }
+}
+
+// Names the two weights that `has_strength` says there are.
 proof fn lighter_step_is_the_strength(
   graph: Graph,
   broker: Int,
-  first: Int,
-  second: Int,
+  first: F64,
+  second: F64,
   path: OpenPath,
 ) {
-  require 0 <= broker < graph.node_count
-  require graph.predecessors[broker].get(first) == path.source
-  require graph.successors[broker].get(second) == path.target
-  require stored_weight(graph.steps_in, broker, first) is some(into)
-    and stored_weight(graph.steps_out, broker, second) is some(onward)
-    and identical(path.strength, min(into, onward))
+  require graph.is_step_weight(first, path.source, broker)
+  require graph.is_step_weight(second, broker, path.target)
+  require identical(path.strength, min(first, second))
   claim graph.has_strength(broker, path)
-
-  if stored_weight(graph.steps_in, broker, first) is some(into) {
-    either_end_gives_the_same_total(
-      into,
-      graph.edges,
-      graph.weights,
-      graph.direction is :undirected,
-      path.source,
-      broker,
-    )
-  }
 }
