@@ -44,9 +44,20 @@ pub fn Categorized.open_paths(self, broker: Int, cutoff: Cutoff = no_cutoff) -> 
 
   claim is_in_order(result)
   claim every path in result { @graph.has_strength(broker, path) }
+  claim every path in result { cutoff.weight == 0.0 or not (path.strength < cutoff.weight) }
+  claim every role: Role {
+    result.count(path => path.role == role) == @credit(broker, role, cutoff)
+  }
 
   if cutoff.keeps_all() {
     proof no_cutoff_keeps_all(@graph, broker, cutoff)
+    proof kept_pairs_earn_the_credit(
+      self,
+      @graph.predecessors[broker],
+      broker,
+      @graph.successors[broker],
+      cutoff,
+    )
     proof stored_steps_are_weighed(@graph, broker, :inward)
     proof stored_steps_are_weighed(@graph, broker, :outward)
     return @open_between(
@@ -60,6 +71,7 @@ pub fn Categorized.open_paths(self, broker: Int, cutoff: Cutoff = no_cutoff) -> 
 
   into = @graph.kept_steps(broker, :inward, cutoff)
   onward = @graph.kept_steps(broker, :outward, cutoff)
+  proof kept_pairs_earn_the_credit(self, into.nodes, broker, onward.nodes, cutoff)
   @open_between(into.nodes, into.weights, broker, onward.nodes, onward.weights)
 }
 
@@ -87,11 +99,18 @@ fn Categorized.open_between(
 
   claim is_in_order(result)
   claim every path in result { @graph.has_strength(broker, path) }
+  claim every role: Role {
+    result.count(path => path.role == role) == @open_pairs(sources, broker, targets, role)
+  }
 
   var paths = List<OpenPath>()
   for at, source in sources {
     invariant is_in_order(paths)
     invariant every path in paths { at > 0 and path.source <= sources[at - 1] }
+    invariant every role: Role {
+      paths.count(path => path.role == role) == @open_pairs(sources[..at], broker, targets, role)
+    }
+
     invariant every from in sources[..at] {
       every to in targets {
         if @graph.is_open(from, broker, to) { has_path(paths, from, to) }
@@ -103,6 +122,12 @@ fn Categorized.open_between(
       invariant every path in paths {
         path.source < source
           or (path.source == source and position > 0 and path.target <= targets[position - 1])
+      }
+
+      invariant every role: Role {
+        paths.count(path => path.role == role)
+          == @open_pairs(sources[..at], broker, targets, role)
+            + @open_targets(source, broker, targets[..position], role)
       }
 
       if source == target or is_listed(@graph.successors[source], target) { continue }

@@ -23,8 +23,14 @@ pub proof fn links_add_up_to_the_edges(network: Categorized) {
   claim network.mixing().links().sum(link => link.edges) == network.graph.edges.size
 }
 
-// A node gets no credit if everyone who links to it also links directly to everyone it links to.
-pub proof fn a_bypassed_node_gets_no_credit(network: Categorized, node: Int, role: Role) {
+// A node gets no credit if everyone who links to it also links directly to everyone it links to,
+// however weak those direct links are.
+pub proof fn a_bypassed_node_gets_no_credit(
+  network: Categorized,
+  node: Int,
+  role: Role,
+  cutoff: Cutoff,
+) {
   require network.graph.direction is :directed, 0 <= node < network.graph.node_count
   require every first in network.graph.edges {
     every second in network.graph.edges {
@@ -34,7 +40,14 @@ pub proof fn a_bypassed_node_gets_no_credit(network: Categorized, node: Int, rol
     }
   }
 
-  claim network.brokerage()[node].of_role(role) == 0
+  claim network.brokerage(cutoff)[node].of_role(role) == 0
+}
+
+// A node's counts are those of its listed paths, whatever the cutoff.
+pub proof fn counts_match_the_list(network: Categorized, node: Int, role: Role, cutoff: Cutoff) {
+  require 0 <= node < network.graph.node_count
+  claim network.brokerage(cutoff)[node].of_role(role)
+    == network.open_paths(node, cutoff).count(path => path.role == role)
 }
 
 // A shuffle never fails if its random numbers are in range, and nor does a test that shuffles.
