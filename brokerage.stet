@@ -90,7 +90,6 @@ fn PathCounter.open_paths(
 
   graph = network.graph
   if cutoff.keeps_all() {
-    proof no_cutoff_keeps_all(graph, broker, cutoff)
     proof kept_pairs_earn_the_credit(
       network,
       graph.predecessors[broker],

@@ -39,14 +39,12 @@ fn Graph.kept_steps(self, broker: Int, side: Side, cutoff: Cutoff) -> Steps {
   for at, other in others {
     invariant is_rising(kept.nodes) and kept.weights.size == kept.nodes.size
     invariant every node in kept.nodes { at > 0 and node <= others[at - 1] }
-    invariant every i, node in kept.nodes { @is_weight_beside(kept.weights[i], broker, side, node) }
     invariant every node: Int {
       kept.nodes.has(node)
         == (others[..at].has(node) and not @is_weak_beside(broker, side, node, cutoff))
     }
 
     weight = step_weight(steps, at)
-    prove @is_weight_beside(weight, broker, side, other)
     proof its_weight_decides(self, weight, broker, side, other, cutoff)
     if weight < cutoff.weight { continue }
     kept.nodes.push(other)

@@ -50,7 +50,6 @@ pub fn Categorized.open_paths(self, broker: Int, cutoff: Cutoff = no_cutoff) -> 
   }
 
   if cutoff.keeps_all() {
-    proof no_cutoff_keeps_all(@graph, broker, cutoff)
     proof kept_pairs_earn_the_credit(
       self,
       @graph.predecessors[broker],
@@ -105,6 +104,8 @@ fn Categorized.open_between(
 
   var paths = List<OpenPath>()
   for at, source in sources {
+    // The prover can find this one for itself, but only by its longer search.
+    invariant every path in paths { sources.has(path.source) and targets.has(path.target) }
     invariant is_in_order(paths)
     invariant every path in paths { at > 0 and path.source <= sources[at - 1] }
     invariant every role: Role {

@@ -19,13 +19,6 @@ spec fn Graph.are_kept(self, nodes: [Int], broker: Int, side: Side, cutoff: Cuto
   }
 }
 
-proof fn a_step_has_one_weight(graph: Graph, total: F64, from: Int, to: Int) {
-  require graph.is_step_weight(total, from, to)
-  claim every other: F64 {
-    if graph.is_step_weight(other, from, to) { identical(other, total) }
-  }
-}
-
 proof fn its_weight_decides(
   graph: Graph,
   total: F64,
@@ -36,18 +29,6 @@ proof fn its_weight_decides(
 ) {
   require graph.is_weight_beside(total, broker, side, other), cutoff.weight > 0.0
   claim graph.is_weak_beside(broker, side, other, cutoff) == (total < cutoff.weight)
-
-  if side is :inward {
-    a_step_has_one_weight(graph, total, other, broker)
-  } else {
-    a_step_has_one_weight(graph, total, broker, other)
-  }
-}
-
-proof fn no_cutoff_keeps_all(graph: Graph, broker: Int, cutoff: Cutoff) {
-  require 0 <= broker < graph.node_count, cutoff.weight == 0.0
-  claim graph.are_kept(graph.predecessors[broker], broker, :inward, cutoff)
-  claim graph.are_kept(graph.successors[broker], broker, :outward, cutoff)
 }
 
 proof fn only_kept_targets_end_paths(

@@ -112,11 +112,6 @@ proof fn stored_steps_are_weighed(graph: Graph, broker: Int, side: Side) {
       )
     }
   }
-
-  prove every at, target in graph.successors[broker] {
-    stored_weight(graph.steps_out, broker, at) is some(total)
-      and graph.is_step_weight(total, broker, target)
-  }
 }
 
 // Names the two weights that `has_strength` says there are.
