@@ -90,14 +90,10 @@ fn PathCounter.open_paths(
 
   graph = network.graph
   if cutoff.keeps_all() {
-    proof kept_pairs_earn_the_credit(
-      network,
-      graph.predecessors[broker],
-      broker,
-      graph.successors[broker],
-      cutoff,
-    )
-    return @open_between(network, graph.predecessors[broker], broker, graph.successors[broker])
+    sources = graph.predecessors[broker]
+    targets = graph.successors[broker]
+    proof kept_pairs_earn_the_credit(network, sources, broker, targets, cutoff)
+    return @open_between(network, sources, broker, targets)
   }
 
   into = graph.kept_steps(broker, :inward, cutoff)

@@ -50,22 +50,14 @@ pub fn Categorized.open_paths(self, broker: Int, cutoff: Cutoff = no_cutoff) -> 
   }
 
   if cutoff.keeps_all() {
-    proof kept_pairs_earn_the_credit(
-      self,
-      @graph.predecessors[broker],
-      broker,
-      @graph.successors[broker],
-      cutoff,
-    )
+    sources = @graph.predecessors[broker]
+    targets = @graph.successors[broker]
+    steps_in = @graph.steps_in.get(broker)
+    steps_out = @graph.steps_out.get(broker)
+    proof kept_pairs_earn_the_credit(self, sources, broker, targets, cutoff)
     proof stored_steps_are_weighed(@graph, broker, :inward)
     proof stored_steps_are_weighed(@graph, broker, :outward)
-    return @open_between(
-      @graph.predecessors[broker],
-      @graph.steps_in.get(broker),
-      broker,
-      @graph.successors[broker],
-      @graph.steps_out.get(broker),
-    )
+    return @open_between(sources, steps_in, broker, targets, steps_out)
   }
 
   into = @graph.kept_steps(broker, :inward, cutoff)
@@ -133,15 +125,9 @@ fn Categorized.open_between(
 
       if source == target or is_listed(@graph.successors[source], target) { continue }
       role = role_of(@kinds[source], @kinds[broker], @kinds[target])
-      strength = min(step_weight(steps_in, at), step_weight(steps_out, position))
-      path = OpenPath { source, target, role, strength }
-      proof lighter_step_is_the_strength(
-        @graph,
-        broker,
-        step_weight(steps_in, at),
-        step_weight(steps_out, position),
-        path,
-      )
+      (first, second) = (step_weight(steps_in, at), step_weight(steps_out, position))
+      path = OpenPath { source, target, role, strength: min(first, second) }
+      proof lighter_step_is_the_strength(@graph, broker, first, second, path)
       paths.push(path)
     }
   }
