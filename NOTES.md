@@ -29,7 +29,7 @@ None.
 - Without weights, a cell or a step weighs its number of edges, so repeats add to a path's strength.
 - A cutoff is compared with a step's weight as `strength` would give it, with no tolerance. Edges of
   0.1 and 0.7 add up to 0.7999999999999999, so their step is weak at a cutoff of 0.8.
-- A cutoff of -0.0 is accepted, as 0.
+- A cutoff of -0.0 is accepted, and leaves nothing out.
 - Categories are listed in the order that they first appear among the nodes, even if they have no
   edges.
 - The printed table has a row and a column for unlabeled nodes only if some edge has such an end.

@@ -1,5 +1,5 @@
 // The README's example of weights.
-import wholinks { Categorized, Graph }
+import wholinks { Categorized, Cutoff, Graph }
 
 fn main() {
   citations = [
@@ -17,5 +17,9 @@ fn main() {
   Console.print("assortativity {fields.assortativity()?.to_fixed(3) else "undefined"}")
   for path in fields.open_paths(3) {
     Console.print("{path.source} to {path.target} through 3: {path.role}, strength {path.strength}")
+  }
+
+  for weight in [0.0, 5.0, 8.0] {
+    Console.print("cutoff {weight}: {fields.total_brokerage(Cutoff.new(weight)).total()} paths")
   }
 }

@@ -12,6 +12,9 @@ test "the example prints what the README shows" {
 
     assortativity 0.857
     2 to 0 through 3: representative, strength 5
+    cutoff 0: 8 paths
+    cutoff 5: 3 paths
+    cutoff 8: 0 paths
 
     """
 }
