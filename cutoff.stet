@@ -8,6 +8,9 @@ pub type Cutoff { pub readonly weight: F64 }
 
 const no_cutoff = Cutoff { weight: 0.0 }
 
+// The claims of a call that gives no cutoff are about every open path.
+claim no_cutoff.weight == 0.0
+
 // Takes any finite number from 0 up. A cutoff of 0 leaves nothing out.
 pub fn Cutoff.new(weight: F64) -> Cutoff fails Problem {
   claim succeeds == (0.0 <= weight <= F64.max_value())
