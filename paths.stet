@@ -97,7 +97,10 @@ fn Categorized.open_between(
   var paths = List<OpenPath>()
   for at, source in sources {
     // The prover can find this one for itself, but only by its longer search.
-    invariant every path in paths { sources.has(path.source) and targets.has(path.target) }
+    invariant every path in paths {
+      sources.has(path.source) and targets.has(path.target) and @is_open_path(broker, path)
+    }
+
     invariant is_in_order(paths)
     invariant every path in paths { at > 0 and path.source <= sources[at - 1] }
     invariant every role: Role {
