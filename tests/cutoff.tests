@@ -1,6 +1,6 @@
 import random
 import wholinks { Categorized, Cutoff, Direction, Role, ShuffleTest }
-import ./samples { CutSample, citations, journals, lettered, node_count, weighted }
+import ./samples { CutSample, Lehmer, citations, journals, lettered, node_count, weighted }
 
 fn expect_counts_of_listed_paths(network: Categorized, cutoff: Cutoff) {
   by_node = network.brokerage(cutoff)
@@ -96,10 +96,27 @@ test "a weak direct edge still closes a path" {
   expect listed(network, 5.0) == []
 }
 
-test "a step is compared as its strength shows it, with no tolerance" {
-  network = weighted(:directed, "abc", [(0, 1, 0.1), (0, 1, 0.7), (1, 2, 1.0)])
-  expect listed(network, 0.7999999999999999) == [(0, 1, 2, :liaison, 0.7999999999999999)]
-  expect listed(network, 0.8) == []
+test "a step whose decimals add up to the cutoff is kept, and its strength is left alone" {
+  (first, second, cutoff, strength) = each(
+    (0.01, 0.09, 0.1, 0.09999999999999999),
+    (0.1, 0.7, 0.8, 0.7999999999999999),
+    (0.1, 0.7, 0.7999999999999999, 0.7999999999999999),
+  )
+
+  network = weighted(:directed, "abc", [(0, 1, first), (0, 1, second), (1, 2, 1.0)])
+  expect listed(network, cutoff) == [(0, 1, 2, :liaison, strength)]
+  expect network.mixing().weight("a", "b") == strength
+
+  var numbers = Lehmer {}
+  whole = network.test_brokerage(9, n => numbers.below(n), Cutoff(cutoff))
+  expect_recorded(whole[:liaison], [1; 10])
+  by_broker = network.test_brokers([1], 9, n => numbers.below(n), Cutoff(cutoff))
+  expect_recorded(by_broker[0][:liaison], [1; 10])
+}
+
+test "a step that really falls short is weak, in any unit" {
+  (weight, cutoff) = each((0.0999999999999, 0.1), (999_999_999_999.0, 1e12), (1e-100, 2e-100))
+  expect listed(weighted(:directed, "abc", [(0, 1, weight), (1, 2, weight)]), cutoff) == []
 }
 
 test "a cutoff that's negative or isn't finite is refused" {

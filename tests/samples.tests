@@ -101,6 +101,14 @@ pub fn CutSample.cutoff(self) -> Cutoff {
   Cutoff(if @is_just_above { F64.from_bits(weight.bits() + 1) } else { weight })
 }
 
+// Random numbers that are easy to repeat in any language, for results that were worked out there.
+pub data Lehmer { state: Int = 1 }
+
+pub fn Lehmer.below(edit self, limit: Int) -> Int {
+  @state = 48_271 * @state % 2_147_483_647
+  @state % limit
+}
+
 // Every finite float is a whole number of 2^-1074.
 pub fn exactly(x: F64) -> Integer {
   (fraction, exponent) = x.frexp()
