@@ -1,6 +1,8 @@
 import random
 import wholinks { Categorized, Cutoff, Direction, Role, ShuffleTest }
-import ./samples { CutSample, Lehmer, citations, journals, lettered, node_count, weighted }
+import ./samples {
+  CutSample, Lehmer, Weight, citations, exactly, journals, lettered, node_count, weighted,
+}
 
 fn expect_counts_of_listed_paths(network: Categorized, cutoff: Cutoff) {
   by_node = network.brokerage(cutoff)
@@ -119,6 +121,48 @@ test "a step that really falls short is weak, in any unit" {
   expect listed(weighted(:directed, "abc", [(0, 1, weight), (1, 2, weight)]), cutoff) == []
 }
 
+// Each of these, in any unit, is within the limits of a weight.
+type Digits = Int where 1 <= it <= 999_999_999_999
+type Parts = List<Digits> where 1 <= it.size <= 100
+type Unit = Int where -99 <= it <= 87
+
+test "decimals reach the cutoff that they add up to, and not the next" (parts: Parts, unit: Unit) {
+  var edges = parts.map(digits => (0, 1, F64.from_decimal(digits, unit)))
+  edges.grow_by(100, (1, 2, 1e100))
+  network = weighted(each(Direction.all), "abc", edges)
+  total = parts.sum(digits => Int(digits))
+  expect not listed(network, F64.from_decimal(total, unit)).is_empty()
+  expect listed(network, F64.from_decimal(total + 1, unit)).is_empty()
+}
+
+test "any two hundredths reach the cutoff that they add up to" {
+  for first in 1..=50 {
+    for second in first..=100 - first {
+      edges = [(0, 1, 1.0), (1, 2, F64(first) / 100.0), (1, 2, F64(second) / 100.0)]
+      expect listed(weighted(:directed, "abc", edges), F64(first + second) / 100.0).size == 1
+    }
+  }
+}
+
+// The rule for a weak step, in whole numbers, so that nothing is rounded.
+fn reaches(weight: F64, cutoff: F64) -> Bool {
+  parts = 1_000_000_000_000_000
+  exactly(weight).mul_int(parts).compare(exactly(cutoff).mul_int(parts - 1)) >= 0
+}
+
+test "a step may fall short by just one part in 1e15 of the cutoff" (weight: Weight) {
+  network = weighted(:directed, "abc", [(0, 1, weight.value()), (1, 2, weight.value())])
+  for floats_above in 0..=12 {
+    cutoff = F64.from_bits(weight.value().bits() + u64(floats_above))
+    expect listed(network, cutoff).size == Int(reaches(weight.value(), cutoff))
+  }
+}
+
+test "a step that falls short by exactly that much is kept" {
+  (weight, paths) = each((1e15 - 1.0, 1), (1e15 - 1.125, 0))
+  expect listed(weighted(:directed, "abc", [(0, 1, weight), (1, 2, 1e15)]), 1e15).size == paths
+}
+
 test "a cutoff that's negative or isn't finite is refused" {
   expect Cutoff(each(-1.0, -5e-324, 0.0 / 0.0, F64.infinity(), -F64.infinity())) fails :bad_cutoff
 }
@@ -132,7 +176,7 @@ test "a cutoff lists what sifting the paths by hand leaves" (sample: CutSample) 
   (network, cutoff) = (sample.categorized(), sample.cutoff())
   for broker in 0..node_count {
     expect network.open_paths(broker, cutoff)
-      == network.open_paths(broker).filter(path => path.strength >= cutoff.weight)
+      == network.open_paths(broker).filter(path => reaches(path.strength, cutoff.weight))
   }
 }
 

@@ -79,9 +79,11 @@ pub fn WeightedSample.whole_and_repeated(self) -> (Categorized, Categorized) {
   )
 }
 
-// A graph with a cutoff among its weights, which is often exactly what one of its steps weighs.
+// A graph with a cutoff among its weights, which is often exactly what one of its steps weighs, or
+// a few floats above that. A step turns weak between five and ten floats below the cutoff.
 pub type Weighing = as_drawn | whole | repeated
-pub data CutSample { sample: WeightedSample, weighing: Weighing, edge: u8, is_just_above: Bool }
+pub type Floats = Int where 0 <= it <= 12
+pub data CutSample { sample: WeightedSample, weighing: Weighing, edge: u8, floats_above: Floats }
 
 pub fn CutSample.categorized(self) -> Categorized {
   match @weighing {
@@ -98,7 +100,7 @@ pub fn CutSample.cutoff(self) -> Cutoff {
     F64(@edge % 6)
   }
 
-  Cutoff(if @is_just_above { F64.from_bits(weight.bits() + 1) } else { weight })
+  Cutoff(F64.from_bits(weight.bits() + u64(@floats_above)))
 }
 
 // Random numbers that are easy to repeat in any language, for results that were worked out there.
