@@ -17,9 +17,11 @@ None.
 6. Chance comes from my random numbers alone, so the same numbers give the same result.
 7. Whole-number weights give the same scores, cell weights and strengths as repeating each edge that
    many times, with scores equal to within 1e-9.
-8. A path with a step that weighs less than my cutoff is never listed or counted, in any role or any
-   round of a test. Each node's counts are those of its listed paths.
+8. A path with a weak step is never listed or counted, in any role or any round of a test. A step is
+   weak if it falls short of my cutoff by more than one part in 1e15 of the cutoff. Each node's
+   counts are those of its listed paths.
 9. A cutoff changes neither the table, nor an assortativity score, nor the shuffles that I get.
+10. A step whose weights, written as decimals, add up to my cutoff or more is never weak.
 
 ## Other rules
 - A score is undefined if either end doesn't vary: the sources all share a label, or the targets do.
@@ -27,8 +29,6 @@ None.
 - Unlabeled nodes stay out of shuffles, so every shuffle is scored on the same edges.
 - Scores within 1e-9 tie, even where a huge number or weight squeezes real differences below that.
 - Without weights, a cell or a step weighs its number of edges, so repeats add to a path's strength.
-- A cutoff is compared with a step's weight as `strength` would give it, with no tolerance. Edges of
-  0.1 and 0.7 add up to 0.7999999999999999, so their step is weak at a cutoff of 0.8.
 - A cutoff of -0.0 is accepted, and leaves nothing out.
 - Categories are listed in the order that they first appear among the nodes, even if they have no
   edges.

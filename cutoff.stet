@@ -2,7 +2,8 @@
 
 part of wholinks
 
-// A step is weak if it weighs less than this. A weak edge still closes the paths between its ends.
+// A step is weak if it falls short of this by more than one part in 1e15. A weak edge still closes
+// the paths between its ends.
 pub type Cutoff { pub readonly weight: F64 }
   claim @weight.is_finite() and @weight >= 0.0
 
@@ -21,6 +22,15 @@ pub fn Cutoff.new(weight: F64) -> Cutoff fails Problem {
 }
 
 fn Cutoff.keeps_all(self) -> Bool { @weight == 0.0 }
+
+// Rounding some decimals, their sum and the cutoff can lose a third of the allowance, so a step
+// that reaches the cutoff on paper is never weak. Near the limit, this arithmetic is exact.
+fn Cutoff.leaves_out(self, step: F64) -> Bool {
+  claim result == falls_short(step, self)
+  claim if step >= @weight { not result }
+
+  (@weight - step) * 1e15 > @weight
+}
 
 // The steps that lead to a broker, or those that lead on from it.
 type Side = inward | outward
@@ -49,7 +59,7 @@ fn Graph.kept_steps(self, broker: Int, side: Side, cutoff: Cutoff) -> Steps {
 
     weight = step_weight(steps, at)
     proof its_weight_decides(self, weight, broker, side, other, cutoff)
-    if weight < cutoff.weight { continue }
+    if cutoff.leaves_out(weight) { continue }
     kept.nodes.push(other)
     kept.weights.push(weight)
   }
@@ -73,6 +83,11 @@ spec fn Graph.is_open_and_kept(
 
 spec fn Graph.is_weak_step(self, from: Int, to: Int, cutoff: Cutoff) -> Bool {
   opaque
-  cutoff.weight > 0.0
-    and any total: F64 { @is_step_weight(total, from, to) and total < cutoff.weight }
+  cutoff.weight > 0.0 and any total: F64 {
+    @is_step_weight(total, from, to) and falls_short(total, cutoff)
+  }
+}
+
+spec fn falls_short(weight: F64, cutoff: Cutoff) -> Bool {
+  (cutoff.weight - weight) * 1e15 > cutoff.weight
 }

@@ -44,7 +44,10 @@ pub fn Categorized.open_paths(self, broker: Int, cutoff: Cutoff = no_cutoff) -> 
 
   claim is_in_order(result)
   claim every path in result { @graph.has_strength(broker, path) }
-  claim every path in result { cutoff.weight == 0.0 or not (path.strength < cutoff.weight) }
+  claim every path in result {
+    cutoff.weight == 0.0 or not falls_short(path.strength, cutoff)
+  }
+
   claim every role: Role {
     result.count(path => path.role == role) == @credit(broker, role, cutoff)
   }

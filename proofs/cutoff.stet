@@ -28,7 +28,7 @@ proof fn its_weight_decides(
   cutoff: Cutoff,
 ) {
   require graph.is_weight_beside(total, broker, side, other), cutoff.weight > 0.0
-  claim graph.is_weak_beside(broker, side, other, cutoff) == (total < cutoff.weight)
+  claim graph.is_weak_beside(broker, side, other, cutoff) == falls_short(total, cutoff)
 }
 
 proof fn only_kept_targets_end_paths(
