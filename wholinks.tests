@@ -15,19 +15,59 @@ test "a z-score is negative below the mean, and positive above it" {
   expect ShuffleTest { observed, scores: [7.0, 3.0, 5.0] }.z_score() == z
 }
 
-test "scores tie up to a gap of 1e-9" {
-  gap = each(1e-9, -1e-9, 1e-16, 0.0)
+// Each pair is the distance from the lowest score to the highest, and the limit for ties then.
+const limits = [
+  (100.0, 1e-9),
+  (1.0, 1e-9),
+  (0.5, 5e-10),
+  (1e-3, 1e-12),
+  (1e-6, 1e-14),
+  (1e-13, 1e-14),
+]
+
+test "a shuffle ties with the real labels up to the limit, and no further" {
+  (spread, limit) = each(limits)
+  (sign, tail) = each((1.0, Tail.low), (-1.0, Tail.high))
+  (share, p) = each((0.0, 3.0 / 4.0), (1.0, 3.0 / 4.0), (1.001, 2.0 / 4.0))
+  outcome = ShuffleTest { observed: 0.0, scores: [0.0, sign * share * limit, sign * spread] }
+  expect outcome.p_value(tail) == p
+}
+
+test "the shuffles tie with each other up to a limit that counts the real labels' score" {
+  (spread, limit) = each(limits)
+  tied = ShuffleTest { observed: spread, scores: [0.0, limit] }
+  expect tied.standard_deviation() == 0.0 and tied.z_score() is none
+
+  apart = ShuffleTest { observed: spread, scores: [0.0, 1.001 * limit] }
+  expect apart.standard_deviation() is some(deviation) and deviation > 0.0
+  expect apart.z_score() is not none
+}
+
+test "scores that are all close together tie up to a gap of 1e-14" {
+  gap = each(1e-14, -1e-14, 1e-16, 0.0)
   outcome = ShuffleTest { observed: 0.0, scores: [0.0, gap] }
   expect outcome.p_value(each(Tail.all)) == 1.0
   expect outcome.standard_deviation() == 0.0 and outcome.z_score() is none
+  expect ShuffleTest { observed: none, scores: [0.0, gap] }.standard_deviation() == 0.0
 }
 
 test "scores any further apart don't tie" {
-  (gap, tail) = each((1.001e-9, Tail.low), (-1.001e-9, Tail.high))
+  (gap, tail) = each((1.001e-14, Tail.low), (-1.001e-14, Tail.high))
   outcome = ShuffleTest { observed: 0.0, scores: [0.0, gap] }
   expect outcome.p_value(tail) == 2.0 / 3.0
   expect outcome.standard_deviation() is some(deviation) and deviation > 0.0
   expect outcome.z_score() is some(z) and z.abs().is_near(0.5.sqrt(), 1e-12)
+  expect ShuffleTest { observed: none, scores: [0.0, gap] }.standard_deviation() != 0.0
+}
+
+// Adding the limit to the observed score would round it, and let the next float tie.
+test "the p-values and the deviation agree on what ties" {
+  // Near 0.1, a gap of 1e-14 is 720.6 floats.
+  (floats_above, is_tie) = each((720, true), (721, false))
+  other = F64.from_bits(0.1.bits() + u64(floats_above))
+  outcome = ShuffleTest { observed: 0.1, scores: [0.1, other] }
+  expect (outcome.p_value(:low) == 1.0) == is_tie
+  expect (outcome.standard_deviation() == 0.0) == is_tie
 }
 
 // Scores in thousandths, from a range that's small enough for ties to be common.

@@ -1,6 +1,6 @@
 // Which scores tie in a shuffle test, on graphs that squeeze or blur the differences between them.
-import wholinks { Graph, Measured, ShuffleTest, Tail }
-import ./samples { Lehmer }
+import wholinks { Categorized, Graph, Measured, ShuffleTest, Tail }
+import ./samples { Color, Lehmer, Weight }
 
 fn shuffled(edges: [(Int, Int, F64)], values: [F64], rounds: Size) -> ShuffleTest {
   var numbers = Lehmer {}
@@ -50,4 +50,44 @@ test "arrangements of decimals that score the same on paper tie" {
 
 test "one large number makes no variation in a complete graph" {
   expect_all_tie(shuffled(every_pair(6, 0.1), [0.1, 0.2, 0.3, 0.7, 1.1, 1e6], 99))
+}
+
+type Level = Int where 0 <= it <= 3
+type Power = Int where 0 <= it <= 12
+
+// The same loop on every node of a ring moves each score toward 1 in proportion, so it changes no
+// rank. Scores that differ here stay over 5e-14 apart, and those that don't are common.
+test "squeezing the scores together changes no p-value" (levels: [Level; 8], power: Power) {
+  values = levels.map(level => F64(level))
+  plain = shuffled(ring(0, 8), values, 20)
+  squeezed = shuffled(ring(0, 8) + loops(8, F64.from_decimal(1, power)), values, 20)
+  for tail in Tail.all { expect squeezed.p_value(tail) == plain.p_value(tail) }
+  expect (squeezed.z_score() is none) == (plain.z_score() is none)
+}
+
+type Finite = F64 where it.is_finite()
+type Numbers = List<Finite> where 2 <= it.size <= 12
+
+// Every arrangement of a complete graph has the same score, so any difference is rounding.
+test "rounding is no variation, whatever the numbers and weights" (
+  values: Numbers,
+  link: Weight,
+  own: Weight?,
+) {
+  if values.all(x => x == values[0]) { return }
+
+  var edges = every_pair(values.size, link.value())
+  if own is some(weight) { edges.append(loops(values.size, weight.value())) }
+  expect_all_tie(shuffled(edges, values.map(x => F64(x)), 20))
+}
+
+test "rounding is no variation among categories either" (
+  colors: [Color; 5],
+  link: Weight,
+  own: Weight,
+) {
+  graph = Graph.weighted(:undirected, 6, every_pair(6, link.value()) + loops(6, own.value()))
+  labels: List<Text?> = colors.map(color => some("{color}")) + [some("other")]
+  var numbers = Lehmer {}
+  expect_all_tie(Categorized.new(graph, labels).test_assortativity(20, n => numbers.below(n)))
 }
