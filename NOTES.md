@@ -1,7 +1,13 @@
 # Notes
 
 ## Open questions about the spec
-None.
+1. Should a test of very few rounds have a wider limit for ties? Two arrangements that tie on paper
+   can score more than 1e-14 apart: by 7e-13 with numbers such as 2020.1, which floats can't hold
+   exactly, and by 2e-14 with an outlier and three million edges. That only matters if the real
+   labels and every shuffle happen to tie on paper, since any real difference raises the limit. Such
+   a test gives a z-score made of noise, against rule 11. Of 200,000 tiny graphs with such numbers,
+   279 had a z-score or a p-value affected in 5 rounds, and none in 20 or 99. The limit and the
+   scores are both as the owner set them, so for now README.md warns of it.
 
 ## Rules that must always hold
 1. Every edge that I supply is counted exactly once, in the cell for the kinds at its ends. Its
@@ -22,12 +28,14 @@ None.
    counts are those of its listed paths.
 9. A cutoff changes neither the table, nor an assortativity score, nor the shuffles that I get.
 10. A step whose weights, written as decimals, add up to my cutoff or more is never weak.
+11. Shuffles that differ only by the rounding of their scores tie, so they never give a z-score made
+    of noise.
 
 ## Other rules
 - A score is undefined if either end doesn't vary: the sources all share a label, or the targets do.
 - An undirected path counts from each end, so one path within a category earns 2 as a coordinator.
 - Unlabeled nodes stay out of shuffles, so every shuffle is scored on the same edges.
-- Scores within 1e-9 tie, even where a huge number or weight squeezes real differences below that.
+- If the real labels' score is undefined, the limit for ties comes from the shuffles' scores alone.
 - Without weights, a cell or a step weighs its number of edges, so repeats add to a path's strength.
 - A cutoff of -0.0 is accepted, and leaves nothing out.
 - Categories are listed in the order that they first appear among the nodes, even if they have no

@@ -2,11 +2,6 @@
 
 part of wholinks
 
-// Scores this close are a tie. Two arrangements that score the same on paper can differ by
-// rounding, and missing those ties would make a pattern look rarer than it is. Every score is
-// either a whole number or between -1 and 1, so one tolerance suits them all.
-const tie_tolerance = 1e-9
-
 // Which scores count as being at least as extreme as the observed one.
 pub type Tail = high | low | either
 
@@ -26,6 +21,21 @@ fn ShuffleTest.record(edit self, score: F64?) {
   }
 }
 
+// Scores that differ by no more than this tie. Two arrangements that score the same on paper can
+// differ by rounding, and missing those ties would make a pattern look rarer than it is. But heavy
+// weights and large numbers squeeze real differences too, so the limit shrinks with the range of
+// the scores, until it nears the rounding of a score between -1 and 1.
+fn ShuffleTest.tie_limit(self) -> F64 {
+  claim 1e-14 <= result <= 1e-9
+
+  var lowest = @observed else F64.infinity(), highest = @observed else -F64.infinity()
+  for score in @scores {
+    (lowest, highest) = (min(lowest, score), max(highest, score))
+  }
+
+  ((highest - lowest) / 1e9).max_ignoring_nan(1e-14).min_ignoring_nan(1e-9)
+}
+
 // Returns the shuffles' mean score, or none if they have no scores.
 pub fn ShuffleTest.mean(self) -> F64? {
   if @scores.is_empty() { return none }
@@ -38,7 +48,7 @@ pub fn ShuffleTest.standard_deviation(self) -> F64? {
   claim (result is none) == (@scores.size < 2)
 
   if @scores.size < 2 { return none }
-  if (try @scores.max()) - (try @scores.min()) <= tie_tolerance { return 0.0 }
+  if (try @scores.max()) - (try @scores.min()) <= @tie_limit() { return 0.0 }
 
   mean = try @mean()
   gaps = @scores.map(score => score - mean)
@@ -69,8 +79,9 @@ pub fn ShuffleTest.p_value(self, tail: Tail) -> F64? {
   observed = try @observed
   if @scores.is_empty() { return none }
 
-  high = 1 + @scores.count(score => score >= observed - tie_tolerance)
-  low = 1 + @scores.count(score => score <= observed + tie_tolerance)
+  limit = @tie_limit()
+  high = 1 + @scores.count(score => observed - score <= limit)
+  low = 1 + @scores.count(score => score - observed <= limit)
   arrangements = 1 + @scores.size
   extreme = match tail {
     :high => high
