@@ -7,6 +7,13 @@ pub fn timed<T, E>(job: Str, work: fn() -> T fails E) -> T fails E {
   answer
 }
 
+pub fn timed_within<T, E>(limit: Duration, job: Str, work: fn() -> T fails E) -> T fails E {
+  start = Clock.monotonic()
+  answer = timed(job, work)
+  if Clock.monotonic() - start >= limit { panic("{job} should take under {limit}") }
+  answer
+}
+
 pub fn confirm(what: Str, holds: Bool) {
   if not holds { panic("wrong {what}") }
 }

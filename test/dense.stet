@@ -1,0 +1,59 @@
+// Checks that testing brokerage on a small, dense graph is quick, and gives the known counts.
+import wholinks { Categorized, Cutoff, Graph, Role }
+import ./helpers { confirm, labels, timed_within }
+
+const journal_count = 500
+
+// The known counts were worked out with these random numbers.
+data Lehmer { state: Int = 1 }
+
+fn Lehmer.below(edit self, limit: Int) -> Int {
+  @state = 48_271 * @state % 2_147_483_647
+  @state % limit
+}
+
+fn half_of_the_pairs(edit numbers: Lehmer) -> List<(Int, Int)> {
+  var edges = List<(Int, Int)>()
+  for source in 0..journal_count {
+    for target in 0..journal_count {
+      if numbers.below(2) == 0 { edges.push((source, target)) }
+    }
+  }
+
+  edges
+}
+
+// A role's count for the real labels and for the first two rounds, and its high p-value.
+table known(role: Role) -> (F64, F64, F64, F64) {
+  :coordinator    => (146_392.0, 145_664.0, 148_176.0, 0.729)
+  :gatekeeper     => (1_373_347.0, 1_368_637.0, 1_388_849.0, 0.702)
+  :representative => (1_373_982.0, 1_368_597.0, 1_388_920.0, 0.673)
+  :consultant     => (1_383_265.0, 1_387_422.0, 1_361_569.0, 0.3)
+  :liaison        => (11_251_403.0, 11_258_069.0, 11_240_875.0, 0.321)
+  :unlabeled      => (0.0, 0.0, 0.0, 1.0)
+}
+
+// Every step weighs 1, so a cutoff of up to 1 changes no count.
+fn known_counts(cutoff: F64) {
+  var numbers = Lehmer {}
+  edges = half_of_the_pairs(edit numbers)
+  confirm("edges", edges.size == 124_996)
+  kinds = Categorized.new(Graph.new(:directed, journal_count, edges), labels(journal_count, 10))
+  tests = timed_within(
+    30s,
+    "999 rounds with a cutoff of {cutoff}",
+    () => kinds.test_brokerage(999, n => numbers.below(n), Cutoff(cutoff)),
+  )
+
+  for role, outcome in tests {
+    (observed, first, second, p) = known(role)
+    confirm("count of the real labels", outcome.observed == observed)
+    confirm("counts of the shuffles", outcome.scores[..2] == [first, second])
+    confirm("p-value", outcome.p_value(:high) == p)
+  }
+}
+
+fn main() {
+  known_counts(0.0)
+  known_counts(1.0)
+}
