@@ -1,5 +1,5 @@
 // Checks that testing brokerage on a small, dense graph is quick, and gives the known counts.
-import wholinks { Categorized, Cutoff, Graph, Role }
+import wholinks { Categorized, Cutoff, Direction, Graph, Role }
 import ./helpers { confirm, labels, timed_within }
 
 const journal_count = 500
@@ -53,7 +53,43 @@ fn known_counts(cutoff: F64) {
   }
 }
 
+// Each way to count has to keep the same pace, of 30 ms a round, however the journals are grouped.
+// One journal in seven has no label, and the cutoff leaves out a third of the steps.
+fn any_grouping(direction: Direction, kind_count: Int, cutoff: Cutoff) {
+  Console.print("{direction}, with {kind_count} kinds and a cutoff of {cutoff.weight}")
+  var numbers = Lehmer {}
+  edges = half_of_the_pairs(edit numbers)
+    .filter(edge => direction is :directed or edge.0 < edge.1)
+    .map(edge => (edge.0, edge.1, F64(1 + numbers.below(3))))
+
+  var names = labels(journal_count, kind_count)
+  for node in 0..journal_count by 7 { names[node] = none }
+  kinds = Categorized.new(Graph.weighted(direction, journal_count, edges), names)
+  everyone = List.filled_by(journal_count, node => node)
+
+  var same_numbers = copy numbers
+  (whole, by_broker) = timed_within(3s, "  50 rounds of each test", () => (
+    kinds.test_brokerage(50, n => numbers.below(n), cutoff),
+    kinds.test_brokers(everyone, 50, n => same_numbers.below(n), cutoff),
+  ))
+
+  for role, outcome in whole {
+    for round, score in outcome.scores {
+      confirm("total", score == by_broker.map(tests => tests[role].scores[round]).sum())
+    }
+
+    listed = kinds.open_paths(1, cutoff).count(path => path.role == role)
+    confirm("count of listed paths", by_broker[1][role].observed == F64(listed))
+  }
+}
+
 fn main() {
+  for direction in Direction.all {
+    for kind_count in [1, 2, 10, journal_count] {
+      for cutoff in [0.0, 2.0] { any_grouping(direction, kind_count, Cutoff(cutoff)) }
+    }
+  }
+
   known_counts(0.0)
   known_counts(1.0)
 }

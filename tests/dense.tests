@@ -1,0 +1,61 @@
+// Graphs with enough links to be counted 64 nodes at a time, against the lists of their paths.
+import random
+import wholinks { Categorized, Cutoff, Direction, Role }
+import ./samples { weighted }
+
+// Each node has its own chance of linking, so that some brokers have few targets and some have
+// many.
+fn dense(
+  direction: Direction,
+  node_count: Size,
+  letters: Str,
+  edit rng: random.Rng,
+) -> Categorized {
+  var labels = "", edges = List<(Int, Int, F64)>()
+  for source in 0..node_count {
+    labels.push_char(letters.char_list()[rng.below(letters.size)])
+    share = rng.float()
+    for target in 0..node_count {
+      if rng.chance(share) { edges.push((source, target, F64(1 + rng.below(3)))) }
+    }
+  }
+
+  weighted(direction, labels, edges)
+}
+
+fn listed_counts(network: Categorized, broker: Int, cutoff: Cutoff) -> List<Int> {
+  paths = network.open_paths(broker, cutoff)
+  Role.all.map(role => paths.count(path => path.role == role))
+}
+
+test "a dense graph's counts are those of its listed paths" (
+  direction: Direction,
+  has_cutoff: Bool,
+  seed: u32,
+) {
+  var rng = random.new(seed)
+  network = dense(direction, 30, ["a", "ab", "abc.", "abcdefgh."][rng.below(4)], edit rng)
+  cutoff = Cutoff(if has_cutoff { 2.0 } else { 0.0 })
+  for broker, counts in network.brokerage(cutoff) {
+    expect Role.all.map(role => counts.of_role(role)) == listed_counts(network, broker, cutoff)
+  }
+}
+
+test "dense counts are right on each side of 64 nodes, and after a shuffle" {
+  var rng = random.new(1)
+  var network = dense(each(Direction.all), each(63, 64, 65, 129), "abc.", edit rng)
+  cutoff = Cutoff(each(0.0, 2.0))
+  brokers = List.filled_by(8, at => network.graph.node_count - 1 - 7 * at)
+
+  var same_rng = copy rng
+  by_broker = network.test_brokers(brokers, 1, n => rng.below(n), cutoff)
+  real = brokers.map(broker => listed_counts(network, broker, cutoff))
+  network.shuffle(n => same_rng.below(n))
+  for at, broker in brokers {
+    shuffled = listed_counts(network, broker, cutoff)
+    for role, outcome in by_broker[at] {
+      expect outcome.observed == F64(real[at][Int(role)])
+      expect outcome.scores == [F64(shuffled[Int(role)])]
+    }
+  }
+}
