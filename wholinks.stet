@@ -17,9 +17,10 @@ part numbers
 part cutoff
 part paths
 part brokerage
+part bits
 part shuffling
 part chance
-part proofs/brokerage, proofs/chance, proofs/cutoff, proofs/steps
+part proofs/bits, proofs/brokerage, proofs/chance, proofs/cutoff, proofs/steps
 
 // Why some input was refused. Edges and nodes are numbered from 0, in the order they were given.
 pub type Problem =

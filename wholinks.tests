@@ -1,5 +1,5 @@
 // The statistics of scores that are chosen here, since only this module can make a ShuffleTest from
-// them. The tests in tests/ go through the public calls.
+// them, and the private sets of nodes. The tests in tests/ go through the public calls.
 
 test "a score far below chance is as unusual as one far above" {
   scores = List.filled_by(99, at => F64(at % 3) / 4.0 - 0.25)
@@ -126,4 +126,22 @@ test "the mean, deviation and z-score agree with sums of whole numbers" (
     and (deviation * 1000.0).is_near(expected, 1e-12)
   expect outcome.z_score() is some(z)
     and z.is_near(F64(n * observed - sum) / F64(n) / expected, 1e-12)
+}
+
+test "two sets of nodes share what two lists of flags do" (changes: List<(Bool, u8, Bool)>) {
+  var sets = [NodeSet.empty(256), NodeSet.empty(256)], flags = [[false; 256]; 2]
+  for node in 0..256 by 3 {
+    sets[0].set(node, true)
+    flags[0][node] = true
+  }
+
+  for (which, node, value) in changes {
+    sets[Int(which)].set(node, value)
+    flags[Int(which)][node] = value
+  }
+
+  for (a, b) in [(0, 0), (0, 1), (1, 1)] {
+    both = List.filled_by(256, node => flags[a][node] and flags[b][node])
+    expect sets[a].count_shared(sets[b]) == both.count(is_shared => is_shared)
+  }
 }

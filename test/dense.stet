@@ -68,10 +68,14 @@ fn any_grouping(direction: Direction, kind_count: Int, cutoff: Cutoff) {
   everyone = List.filled_by(journal_count, node => node)
 
   var same_numbers = copy numbers
-  (whole, by_broker) = timed_within(3s, "  50 rounds of each test", () => (
-    kinds.test_brokerage(50, n => numbers.below(n), cutoff),
-    kinds.test_brokers(everyone, 50, n => same_numbers.below(n), cutoff),
-  ))
+  (whole, by_broker) = timed_within(
+    3s,
+    "  50 rounds of each test",
+    () => (
+      kinds.test_brokerage(50, n => numbers.below(n), cutoff),
+      kinds.test_brokers(everyone, 50, n => same_numbers.below(n), cutoff),
+    ),
+  )
 
   for role, outcome in whole {
     for round, score in outcome.scores {
