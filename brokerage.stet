@@ -3,8 +3,8 @@
 // A hub with 100,000 neighbors has ten billion paths. So all the two-step paths through a node are
 // counted from the kinds of its neighbors, and those that aren't open are then taken away one by
 // one. That takes about as long as searching the graph for triangles, even if it has none. A
-// cutoff only shortens the broker's two lists of neighbors before that starts.
-// proofs/brokerage.stet says why it's right.
+// cutoff only shortens the broker's two lists of neighbors before that starts. dense.stet has a
+// quicker way for dense graphs. proofs/brokerage.stet says why it's right.
 
 part of wholinks
 
@@ -59,19 +59,23 @@ pub fn Categorized.total_brokerage(self, cutoff: Cutoff = no_cutoff) -> RoleCoun
 }
 
 // Working space that's shared by all the brokers. Each call leaves it cleared.
-type PathCounter { targets_by_kind: List<Int>, is_target: List<Bool> }
+type PathCounter { targets_by_kind: List<Int>, is_target: List<Bool>, dense: DenseCounter? }
 
 spec fn PathCounter.is_clear_for(self, network: Categorized) -> Bool {
   @targets_by_kind.size == network.categories.size
     and @is_target.size == network.graph.node_count
     and (every targets in @targets_by_kind { targets == 0 })
-    and every is_marked in @is_target { not is_marked }
+    and (every is_marked in @is_target { not is_marked })
+    and if @dense is some(dense) {
+      dense.is_for(network) and dense.has_marked(network.kinds, [])
+    }
 }
 
 fn PathCounter.new(network: Categorized) -> PathCounter {
   PathCounter {
     targets_by_kind: List.filled(network.categories.size, 0),
     is_target: List.filled(network.graph.node_count, false),
+    dense: if network.graph.is_dense() { DenseCounter.new(network) } else { none },
   }
 }
 
@@ -114,6 +118,10 @@ fn PathCounter.open_between(
   claim @is_clear_for(network)
   claim every role: Role {
     result.of_role(role) == network.open_pairs(sources, broker, targets, role)
+  }
+
+  if edit @dense is some(dense) and network.graph.is_many(targets) {
+    return dense.open_between(network, sources, broker, targets)
   }
 
   var counts = @all_paths(network, sources, broker, targets)

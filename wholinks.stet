@@ -18,9 +18,10 @@ part cutoff
 part paths
 part brokerage
 part bits
+part dense
 part shuffling
 part chance
-part proofs/bits, proofs/brokerage, proofs/chance, proofs/cutoff, proofs/steps
+part proofs/bits, proofs/brokerage, proofs/chance, proofs/cutoff, proofs/dense, proofs/steps
 
 // Why some input was refused. Edges and nodes are numbered from 0, in the order they were given.
 pub type Problem =

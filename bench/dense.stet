@@ -1,6 +1,7 @@
 // Checks that testing brokerage on a small, dense graph is quick, and gives the known counts.
+// test/dense.sh runs it.
 import wholinks { Categorized, Cutoff, Direction, Graph, Role }
-import ./helpers { confirm, labels, timed_within }
+import /test/helpers { confirm, labels, timed_within }
 
 const journal_count = 500
 
