@@ -255,6 +255,26 @@ test "with a cutoff, each test records what shuffling by hand gives" (
   }
 }
 
+// README.md gives this as the way to save memory.
+test "brokers that are tested in batches from one seed get the results of one call" (
+  sample: CutSample,
+  seed: u32,
+) {
+  (network, cutoff) = (sample.categorized(), sample.cutoff())
+  brokers = List.filled_by(node_count, node => node)
+  var first_rng = random.new(seed)
+  together = network.test_brokers(brokers, 3, n => first_rng.below(n), cutoff)
+  for batch in brokers.chunks(each(1, 4)) {
+    var rng = random.new(seed)
+    for at, roles in network.test_brokers(batch, 3, n => rng.below(n), cutoff) {
+      for role, outcome in roles {
+        expected = together[batch[at]][role]
+        expect outcome.observed == expected.observed and outcome.scores == expected.scores
+      }
+    }
+  }
+}
+
 fn expect_recorded(outcome: ShuffleTest, counts: [Int]) {
   expect outcome.observed == F64(counts[0]) and outcome.scores == counts[1..].map(n => F64(n))
 }
