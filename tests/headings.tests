@@ -1,4 +1,5 @@
 // How categories are named in the printed tables.
+import unicode
 import wholinks { Categorized, Graph, Mixing }
 
 fn triangle(labels: [Text?]) -> Mixing {
@@ -45,4 +46,44 @@ test "a name that begins with a quote is quoted, and nothing is escaped" {
     5" disks         1        0         0
 
     """
+}
+
+// What a reader sees above a lone category's column, in both tables, which also heads its row.
+fn heading(name: Text) -> Text {
+  mixing = Categorized.new(Graph.new(:directed, 1, [(0, 0)]), [name]).mixing()
+  expect mixing.weights_text(0) == "{mixing}"
+  [top, row] = "{mixing}".lines() else panic("there's one row")
+  expect unicode.trim(row.trim_suffix("1")) == unicode.trim(top)
+  unicode.trim(top)
+}
+
+table Piece | spelling: Str {
+  word      | "bio"
+  accent    | "é"
+  space     | " "
+  no_break  | "\u{a0}"
+  wide      | "\u{3000}"
+  quote     | "\""
+  backslash | "\\"
+  unlabeled | "(unlabeled)"
+}
+
+type Pieces = List<Piece> where it.size <= 4
+
+// So no two of these names print alike, and none looks blank or like the unlabeled nodes.
+test "a name can be read back from its heading" (pieces: Pieces) {
+  name = pieces.map(piece => piece.spelling).join("")
+  seen = heading(name)
+  expect seen != "" and seen != "(unlabeled)"
+  expect name == if seen.starts_with("\"") { seen[1..seen.size - 1] } else { seen }
+}
+
+test "only the ends of a name can call for quotes" (pieces: Pieces) {
+  name = "a{pieces.map(piece => piece.spelling).join("")}{each("z", "\"")}"
+  expect heading(name) == name
+}
+
+test "white space that can't be printed is quoted too" {
+  space = each("\t", "\n", "\r", "\u{85}")
+  expect heading("bio{space}") == "\"bio\u{fffd}\"" and heading("{space}bio") == "\"\u{fffd}bio\""
 }
