@@ -41,7 +41,7 @@
 - Categories are listed in the order that they first appear among the nodes, even if they have no
   edges.
 - The printed table has a row and a column for unlabeled nodes only if some edge has such an end.
-  They come last, which is all that tells them from a category that's named "(unlabeled)".
+  They come last.
 - Printed weights are rounded to the nearest, with a tie going up, and may have any number of
   decimals. An undirected table stays blank below its diagonal, with no "-" there.
 - A shuffle of k labeled nodes asks for numbers below k, k - 1 and so on down to 2. Each round of a

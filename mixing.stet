@@ -261,10 +261,10 @@ pub fn Mixing.weights_text(self, decimals: Size) -> Text {
 // Puts sources in rows and targets in columns. An undirected table is left blank below its
 // diagonal, so that each edge is shown once.
 fn Mixing.laid_out(self, cell_text: fn(Int?, Int?) -> Text) -> Text {
-  var kinds = List.filled_by(@categories.size, kind => some(kind)), names = copy @categories
+  var kinds = List.filled_by(@categories.size, kind => some(kind)), names = @categories.map(heading)
   if @unlabeled_edges > 0 {
     kinds.push(none)
-    names.push("(unlabeled)")
+    names.push(unlabeled_heading)
   }
 
   var rows: List<List<Text>> = [[""] + names]
@@ -278,6 +278,19 @@ fn Mixing.laid_out(self, cell_text: fn(Int?, Int?) -> Text) -> Text {
   }
 
   unicode.format_table(rows, [unicode.Align.left] + List.filled(kinds.size, unicode.Align.right))
+}
+
+const unlabeled_heading = "(unlabeled)"
+
+// Quotes a name that would look like another, or like the unlabeled nodes. One that begins with a
+// quote is quoted too, or it could look like a quoted one.
+fn heading(name: Text) -> Text {
+  is_unclear = name.is_empty()
+    or name == unlabeled_heading
+    or unicode.trim(name) != name
+    or name.starts_with("\"")
+
+  if is_unclear { "\"{name}\"" } else { name }
 }
 
 // `to_fixed` stops at 100 decimals, which is where the digits of the lightest weights begin.
