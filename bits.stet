@@ -38,8 +38,6 @@ fn NodeSet.count_shared(self, other: NodeSet) -> Int {
 
   var shared = 0
   for at, word in @words {
-    invariant shared == shared_below(self, other, 64 * at)
-
     proof a_word_counts_its_shared_nodes(self, other, at)
     shared += (word & other.words[at]).count_ones()
   }

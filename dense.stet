@@ -53,7 +53,6 @@ fn Graph.open_ends(self) -> List<NodeSet> {
 
   var everyone = NodeSet.empty(@node_count)
   for node in 0..@node_count {
-    invariant everyone.is_for(@node_count)
     invariant every other: Int { everyone.has(other) == (0 <= other < node) }
 
     everyone.set(node, true)
@@ -62,12 +61,10 @@ fn Graph.open_ends(self) -> List<NodeSet> {
   var sets = List<NodeSet>()
   for source, direct in @successors {
     invariant sets.size == source
-    invariant every done, ends in sets { @are_ends_for(ends, done) }
 
     var ends = copy everyone
     ends.set(source, false)
     for at, target in direct {
-      invariant ends.is_for(@node_count)
       invariant every node in 0..@node_count {
         ends.has(node) == (node != source and not direct[..at].has(node))
       }
@@ -98,11 +95,7 @@ fn DenseCounter.open_between(
 
   @mark(network, targets, true)
   var counts = RoleCounts {}
-  for at, source in sources {
-    invariant every role: Role {
-      counts.of_role(role) == network.open_pairs(sources[..at], broker, targets, role)
-    }
-
+  for source in sources {
     @add_open(edit counts, network, source, broker, proof_only(targets))
   }
 
@@ -118,7 +111,6 @@ fn DenseCounter.mark(edit self, network: Categorized, targets: [Int], value: Boo
   claim @is_for(network) and @has_marked(network.kinds, if value { targets } else { [] })
 
   for at, target in targets {
-    invariant @is_for(network)
     invariant @has_marked(network.kinds, if value { targets[..at] } else { targets[at..] })
 
     @targets.set(target, value)

@@ -10,10 +10,7 @@ proof fn bits_count_their_nodes(word: u64, first: Int, bits: Int, passes: fn(Int
   claim range_list(0, first + bits).count(passes)
     == range_list(0, first).count(passes) + count_ones(word, bits)
 
-  if bits > 0 {
-    bits_count_their_nodes(word, first, bits - 1, passes)
-    prove passes(first + (bits - 1)) == has_bit(word, bits - 1)
-  }
+  if bits > 0 { bits_count_their_nodes(word, first, bits - 1, passes) }
 }
 
 proof fn a_word_counts_its_shared_nodes(a: NodeSet, b: NodeSet, at: Int) {
@@ -22,10 +19,5 @@ proof fn a_word_counts_its_shared_nodes(a: NodeSet, b: NodeSet, at: Int) {
     == shared_below(a, b, 64 * at) + (a.words[at] & b.words[at]).count_ones()
 
   word = a.words[at] & b.words[at]
-  prove every bit in 0..64 {
-    has_bit(word, bit) == (has_bit(a.words[at], bit) and has_bit(b.words[at], bit))
-  }
-
-  prove word.count_ones() == count_ones(word, 64)
   bits_count_their_nodes(word, 64 * at, 64, node => a.has(node) and b.has(node))
 }

@@ -49,10 +49,8 @@ proof fn shared_nodes_end_open_paths(
   require every node: Int { marked.has(node) == (targets.has(node) and passes(node)) }
   claim shared_nodes(ends, marked) == graph.open_to(source, broker, targets, passes)
 
-  prove graph.predecessors[broker].has(source)
-  prove every target in targets {
-    0 <= target < graph.node_count and graph.is_open(source, broker, target) == ends.has(target)
-  }
+  // This ties the set of open ends to the edges as they were given.
+  prove every target in targets { graph.is_open(source, broker, target) == ends.has(target) }
 
   range_has_each_node_once(64 * ends.words.size)
   count_over_shared(
@@ -111,9 +109,7 @@ proof fn sets_give_the_tallies(
     )
   }
 
-  prove graph.predecessors[broker].has(source)
   ends = counter.open_ends[source]
-  prove graph.are_ends_for(ends, source)
   shared_nodes_end_open_paths(graph, ends, counter.targets, source, broker, targets, _ => true)
   shared_nodes_end_open_paths(
     graph,
