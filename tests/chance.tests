@@ -1,5 +1,5 @@
 import random
-import wholinks { Categorized, Graph, Measured, Problem, Role, ShuffleTest, Tail }
+import wholinks { Categorized, Direction, Graph, Measured, Problem, Role, ShuffleTest, Tail }
 import ./samples {
   Sample, WeightedSample, citations, journals, karate_edges, karate_sides, lettered,
 }
@@ -53,6 +53,39 @@ test "too few shuffles say nothing" {
   network = lettered(:undirected, "aabb", [(0, 1), (2, 3)])
   expect tested(network, 0).mean() is none and tested(network, 0).p_value(:high) is none
   expect tested(network, 1).standard_deviation() is none and tested(network, 1).z_score() is none
+}
+
+test "a test of no brokers still shuffles, and a test of no rounds doesn't" {
+  network = lettered(:directed, "abc.", [(0, 1), (1, 2), (2, 3)])
+  var asked = 0
+  expect network.test_brokers([], 3, _ => counted_zero(edit asked)).is_empty()
+  expect asked == 6
+
+  liaisons = network.test_brokerage(0, _ => counted_zero(edit asked))[:liaison]
+  expect asked == 6
+  expect liaisons.observed == 1.0 and liaisons.mean() is none
+  expect liaisons.standard_deviation() is none and liaisons.z_score() is none
+  expect liaisons.p_value(each(Tail.all)) is none
+}
+
+test "a graph with no nodes has nothing to count, and needs no random numbers" {
+  network = lettered(each(Direction.all), "", [])
+  expect network.mixing().links().is_empty() and network.brokerage().is_empty()
+  expect network.total_brokerage().total() == 0
+
+  var asked = 0
+  scores = network.test_assortativity(3, _ => counted_zero(edit asked))
+  expect scores.observed is none and scores.undefined_rounds == 3
+
+  liaisons = network.test_brokerage(3, _ => counted_zero(edit asked))[:liaison]
+  expect liaisons.observed == 0.0 and liaisons.scores == [0.0, 0.0, 0.0]
+  expect liaisons.p_value(:high) == 1.0 and liaisons.p_value(:low) == 1.0
+  expect liaisons.z_score() is none and asked == 0
+}
+
+fn counted_zero(edit asked: Int) -> Int {
+  asked += 1
+  0
 }
 
 test "rounding isn't mistaken for variation among the shuffles" {

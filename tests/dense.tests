@@ -59,3 +59,19 @@ test "dense counts are right on each side of 64 nodes, and after a shuffle" {
     }
   }
 }
+
+test "a dense graph has the same known counts when lone nodes make it sparse" {
+  var edges = List<(Int, Int, F64)>()
+  for a in 0..40 {
+    for b in 0..40 {
+      if (a + b * b) % 5 != 0 { edges.push((a, b, F64(1 + (a + b) % 3))) }
+    }
+  }
+
+  expect edges.size == 1280
+  network = weighted(:directed, "abc.".repeat(10) + ".".repeat(each(0, 1000)), edges)
+  (cutoff, expected) =
+    each((0.0, [252, 672, 672, 504, 672, 3948]), (2.0, [93, 286, 279, 216, 298, 1700]))
+  total = network.total_brokerage(Cutoff(cutoff))
+  expect Role.all.map(role => total.of_role(role)) == expected
+}

@@ -48,6 +48,17 @@ test "a name that begins with a quote is quoted, and nothing is escaped" {
     """
 }
 
+test "wide letters and a quoted name line up in an undirected table of weights" {
+  graph = Graph.weighted(:undirected, 3, [(1, 0, 2.5), (2, 1, 0.25)])
+  expect Categorized.new(graph, ["生物", " a", none]).mixing().weights_text(1) == """
+                 生物  " a"  (unlabeled)
+    生物            -   2.5            -
+    " a"                  -          0.3
+    (unlabeled)                        -
+
+    """
+}
+
 // What a reader sees above a lone category's column, in both tables, which also heads its row.
 fn heading(name: Text) -> Text {
   mixing = Categorized.new(Graph.new(:directed, 1, [(0, 0)]), [name]).mixing()

@@ -89,6 +89,12 @@ test "a weighted edge needs its nodes too" {
   )
 }
 
+test "the first bad weight is reported, unless some edge has a bad node" {
+  edges: List<(Int, Int, F64)> = [(0, 1, 1.0), (1, 0, 2.0), (0, 0, 3.0), (1, 1, 0.0), (0, 1, -1.0)]
+  expect Graph.weighted(:directed, 2, edges) fails :bad_weight(3)
+  expect Graph.weighted(:directed, 2, edges + [(0, 7, 1.0)]) fails :node_out_of_range(5, 7)
+}
+
 fn message(problem: Problem) -> Text { "{problem}" }
 
 test message {

@@ -32,6 +32,19 @@ test "recorded numbers always give the same order" {
   expect limits == [4, 3, 2] and letters_of(network) == "cd.ab"
 }
 
+test "a shuffle doesn't reorder the table's rows and columns" {
+  var network = lettered(:directed, "abc", [(0, 1), (0, 1), (1, 2)])
+  network.shuffle(_ => 0)
+  expect letters_of(network) == "bca"
+  expect "{network.mixing()}" == """
+       a  b  c
+    a  0  0  0
+    b  0  0  2
+    c  1  0  0
+
+    """
+}
+
 test "a shuffle asks for one number fewer than there are labeled nodes" (sample: Sample) {
   var network = sample.categorized(), limits = List<Int>()
   network.shuffle(n => {
