@@ -183,7 +183,7 @@ pub fn Categorized.test_brokers<E>(
   var outcomes = brokers.map(broker => {
     invariant counter.is_clear_for(self)
 
-    tests_by_role(counter.open_paths(self, broker, cutoff))
+    tests_by_role(counter.count_through(self, broker, cutoff))
   })
 
   for round in 0..rounds {
@@ -202,7 +202,7 @@ pub fn Categorized.test_brokers<E>(
         @are_tests_of_credit(outcomes[i], brokers[i], round, cutoff)
       }
 
-      counts = counter.open_paths(network, broker, cutoff)
+      counts = counter.count_through(network, broker, cutoff)
       proof credit_is_from_a_shuffle(self, network, broker, cutoff, counts)
       record_by_role(edit outcomes[at], counts)
     }

@@ -16,8 +16,11 @@ type DenseCounter {
   targets_by_kind: List<NodeSet>,
 }
 
-// Comparing two sets takes about as long as scanning a node for each word, and 16 more.
-fn Graph.is_many(self, targets: [Int]) -> Bool { targets.size >= word_count(@node_count) + 16 }
+// Says whether a broker has enough targets for the sets to beat the sparse way. Comparing two sets
+// takes about as long as scanning a node for each word, and 16 more.
+fn Graph.is_quicker_by_sets(self, targets: [Int]) -> Bool {
+  targets.size >= word_count(@node_count) + 16
+}
 
 // The sets are made if they'd be used twice for each of their words, as in a large graph that links
 // one pair of nodes in 32. They then take a small part of the room that the graph does, and a
@@ -30,7 +33,7 @@ fn Graph.is_dense(self) -> Bool {
 
   var uses = 0
   for broker, targets in @successors {
-    if @is_many(targets) { uses += @predecessors[broker].size }
+    if @is_quicker_by_sets(targets) { uses += @predecessors[broker].size }
   }
 
   uses >= 2 * words
@@ -78,8 +81,8 @@ fn Graph.open_ends(self) -> List<NodeSet> {
   sets
 }
 
-// Does the same as `PathCounter.open_between`.
-fn DenseCounter.open_between(
+// Counts the open paths from some of a broker's predecessors to some of its successors.
+fn DenseCounter.count_by_sets(
   edit self,
   network: Categorized,
   sources: [Int],

@@ -60,17 +60,17 @@ pub fn Categorized.open_paths(self, broker: Int, cutoff: Cutoff = no_cutoff) -> 
     proof kept_pairs_earn_the_credit(self, sources, broker, targets, cutoff)
     proof stored_steps_are_weighed(@graph, broker, :inward)
     proof stored_steps_are_weighed(@graph, broker, :outward)
-    return @open_between(sources, steps_in, broker, targets, steps_out)
+    return @list_between(sources, steps_in, broker, targets, steps_out)
   }
 
   into = @graph.kept_steps(broker, :inward, cutoff)
   onward = @graph.kept_steps(broker, :outward, cutoff)
   proof kept_pairs_earn_the_credit(self, into.nodes, broker, onward.nodes, cutoff)
-  @open_between(into.nodes, into.weights, broker, onward.nodes, onward.weights)
+  @list_between(into.nodes, into.weights, broker, onward.nodes, onward.weights)
 }
 
 // Lists the open paths from some of a broker's predecessors to some of its successors.
-fn Categorized.open_between(
+fn Categorized.list_between(
   self,
   sources: [Int],
   steps_in: read List<F64>?,

@@ -17,11 +17,13 @@ part numbers
 part cutoff
 part paths
 part brokerage
+part sparse
 part bits
 part dense
 part shuffling
 part chance
-part proofs/bits, proofs/brokerage, proofs/chance, proofs/cutoff, proofs/dense, proofs/steps
+part proofs/bits, proofs/brokerage, proofs/chance, proofs/cutoff, proofs/dense
+part proofs/sparse, proofs/steps
 
 // Why some input was refused. Edges and nodes are numbered from 0, in the order they were given.
 pub type Problem =
