@@ -32,6 +32,25 @@ fn RoleCounts.add(edit self, role: Role, paths: Int) {
   @counts[Int(role)] += paths
 }
 
+// How many of one source's paths through a broker end at each sort of target: any at all, one with
+// a category, one with the broker's category, and one with the source's.
+data Tallies { all: Int, labeled: Int, like_broker: Int, like_source: Int }
+
+// Adds the paths from a labeled source through a labeled broker, each in its role.
+inline fn RoleCounts.add_tallies(edit self, tallies: Tallies, is_source_like_broker: Bool) {
+  outside = tallies.labeled - tallies.like_broker
+  if is_source_like_broker {
+    @add(:coordinator, tallies.like_broker)
+    @add(:representative, outside)
+  } else {
+    @add(:gatekeeper, tallies.like_broker)
+    @add(:consultant, tallies.like_source)
+    @add(:liaison, outside - tallies.like_source)
+  }
+
+  @add(:unlabeled, tallies.all - tallies.labeled)
+}
+
 // Returns the counts for each node, of the paths that `open_paths` lists for it with that cutoff.
 pub fn Categorized.brokerage(self, cutoff: Cutoff = no_cutoff) -> List<RoleCounts> {
   claim result.size == @graph.node_count

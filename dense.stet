@@ -140,23 +140,22 @@ fn DenseCounter.add_open(
   }
 
   proof sets_give_the_tallies(self, network, source, broker, targets)
-  proof open_roles_follow_from_tallies(network, source, broker, targets)
+  proof roles_follow_from_tallies(
+    network.kinds,
+    source,
+    broker,
+    network.graph.open_among(source, broker, targets),
+  )
 
-  // The paths count as unlabeled until they're known to have a role.
   ends = @open_ends[source]
-  counts.add(:unlabeled, ends.count_shared(@targets))
-  (some(kind), some(own)) = (network.kinds[source], network.kinds[broker]) else return
+  all = ends.count_shared(@targets)
+  (some(kind), some(own)) = (network.kinds[source], network.kinds[broker]) else {
+    counts.add(:unlabeled, all)
+    return
+  }
 
   labeled = ends.count_shared(@labeled_targets)
-  inside = ends.count_shared(@targets_by_kind[own])
-  counts.add(:unlabeled, -labeled)
-  if kind == own {
-    counts.add(:coordinator, inside)
-    counts.add(:representative, labeled - inside)
-  } else {
-    alike = ends.count_shared(@targets_by_kind[kind])
-    counts.add(:gatekeeper, inside)
-    counts.add(:consultant, alike)
-    counts.add(:liaison, labeled - inside - alike)
-  }
+  like_broker = ends.count_shared(@targets_by_kind[own])
+  like_source = if kind == own { like_broker } else { ends.count_shared(@targets_by_kind[kind]) }
+  counts.add_tallies(Tallies { all, labeled, like_broker, like_source }, kind == own)
 }

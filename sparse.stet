@@ -144,56 +144,49 @@ fn SparseCounter.count_all_pairs(
   }
 
   var counts = RoleCounts {}
+  some(own) = network.kinds[broker] else {
+    proof an_unlabeled_broker_has_one_role(network.kinds, sources, broker, targets)
+    counts.add(:unlabeled, sources.size * targets.size)
+    return counts
+  }
 
-  if network.kinds[broker] is some(own) {
-    var labeled = 0
-    for at, target in targets {
-      invariant labeled == labeled_among(network.kinds, targets[..at])
-      invariant every k, tally in @targets_by_kind {
-        tally == kind_among(network.kinds, k, targets[..at])
-      }
-
-      kind = network.kinds[target] else continue
-      @targets_by_kind[kind] += 1
-      labeled += 1
+  var labeled = 0
+  for at, target in targets {
+    invariant labeled == labeled_among(network.kinds, targets[..at])
+    invariant every k, tally in @targets_by_kind {
+      tally == kind_among(network.kinds, k, targets[..at])
     }
 
-    inside = @targets_by_kind[own]
-    outside = labeled - inside
-    for at, source in sources {
-      invariant every role: Role {
-        role is :unlabeled
-          or counts.of_role(role)
-            == pairs_in_role(network.kinds, role, sources[..at], broker, targets)
-      }
+    kind = network.kinds[target] else continue
+    @targets_by_kind[kind] += 1
+    labeled += 1
+  }
 
-      proof roles_follow_from_tallies(network.kinds, source, broker, targets)
-      kind = network.kinds[source] else continue
-      if kind == own {
-        counts.add(:coordinator, inside)
-        counts.add(:representative, outside)
-      } else {
-        counts.add(:gatekeeper, inside)
-        counts.add(:consultant, @targets_by_kind[kind])
-        counts.add(:liaison, outside - @targets_by_kind[kind])
-      }
+  like_broker = @targets_by_kind[own]
+  for at, source in sources {
+    invariant every role: Role {
+      counts.of_role(role) == pairs_in_role(network.kinds, role, sources[..at], broker, targets)
     }
 
-    for at, target in targets {
-      invariant every k, tally in @targets_by_kind {
-        tally == 0 or kind_among(network.kinds, k, targets[at..]) > 0
-      }
-
-      if network.kinds[target] is some(kind) { @targets_by_kind[kind] = 0 }
+    proof roles_follow_from_tallies(network.kinds, source, broker, targets)
+    if network.kinds[source] is some(kind) {
+      like_source = @targets_by_kind[kind]
+      counts.add_tallies(
+        Tallies { all: targets.size, labeled, like_broker, like_source },
+        kind == own,
+      )
+    } else {
+      counts.add(:unlabeled, targets.size)
     }
   }
 
-  prove every role: Role {
-    role is :unlabeled
-      or counts.of_role(role) == pairs_in_role(network.kinds, role, sources, broker, targets)
+  for at, target in targets {
+    invariant every k, tally in @targets_by_kind {
+      tally == 0 or kind_among(network.kinds, k, targets[at..]) > 0
+    }
+
+    if network.kinds[target] is some(kind) { @targets_by_kind[kind] = 0 }
   }
 
-  proof each_pair_has_one_role(network.kinds, sources, broker, targets)
-  counts.add(:unlabeled, sources.size * targets.size - counts.total())
   counts
 }

@@ -10,11 +10,21 @@ spec fn kind_among(kinds: [Int?], kind: Int, nodes: [Int]) -> Int {
   nodes.count(node => kind_at(kinds, node) == kind)
 }
 
+// The paths from one source that have a role, whether or not they're open.
+spec fn targets_in_role(
+  kinds: [Int?],
+  role: Role,
+  source: Int,
+  broker: Int,
+  targets: [Int],
+) -> Int {
+  targets.count(target => has_role(kinds, role, source, broker, target))
+}
+
 proof fn roles_follow_from_tallies(kinds: [Int?], source: Int, broker: Int, targets: [Int]) {
   claim every role: Role {
-    role is :unlabeled
-      or targets_in_role(kinds, role, source, broker, targets)
-        == from_tallies(kinds, role, source, broker, targets)
+    targets_in_role(kinds, role, source, broker, targets)
+      == from_tallies(kinds, role, source, broker, targets)
   }
 
   if targets.size > 0 {
@@ -23,11 +33,14 @@ proof fn roles_follow_from_tallies(kinds: [Int?], source: Int, broker: Int, targ
 }
 
 spec fn from_tallies(kinds: [Int?], role: Role, source: Int, broker: Int, targets: [Int]) -> Int {
-  kind = kind_at(kinds, source) else return 0
-  own = kind_at(kinds, broker) else return 0
+  (some(kind), some(own)) = (kind_at(kinds, source), kind_at(kinds, broker)) else {
+    return if role is :unlabeled { targets.size } else { 0 }
+  }
+
   inside = kind_among(kinds, own, targets)
   outside = labeled_among(kinds, targets) - inside
   match (role, kind == own) {
+    (:unlabeled, _) => targets.size - labeled_among(kinds, targets)
     (:coordinator, true) | (:gatekeeper, false) => inside
     (:representative, true) => outside
     (:consultant, false) => kind_among(kinds, kind, targets)

@@ -47,7 +47,7 @@ proof fn shared_nodes_end_open_paths(
 ) {
   require graph.are_neighbors([source], broker, targets), graph.are_ends_for(ends, source)
   require every node: Int { marked.has(node) == (targets.has(node) and passes(node)) }
-  claim shared_nodes(ends, marked) == graph.open_to(source, broker, targets, passes)
+  claim shared_nodes(ends, marked) == graph.open_among(source, broker, targets).count(passes)
 
   // This ties the set of open ends to the edges as they were given.
   prove every target in targets { graph.is_open(source, broker, target) == ends.has(target) }
@@ -65,15 +65,9 @@ proof fn shared_nodes_end_open_paths(
   )
 }
 
-// The open paths from one source whose target passes a test.
-spec fn Graph.open_to(
-  self,
-  source: Int,
-  broker: Int,
-  targets: [Int],
-  passes: fn(Int) -> Bool,
-) -> Int {
-  targets.count(target => @is_open(source, broker, target) and passes(target))
+// The targets that a source has an open path to.
+spec fn Graph.open_among(self, source: Int, broker: Int, targets: [Int]) -> [Int] {
+  targets.filter(target => @is_open(source, broker, target))
 }
 
 proof fn sets_give_the_tallies(
@@ -85,18 +79,17 @@ proof fn sets_give_the_tallies(
 ) {
   spec graph = network.graph
   spec kinds = network.kinds
+  spec open = network.graph.open_among(source, broker, targets)
 
   require network.graph.are_neighbors([source], broker, targets)
   require counter.is_for(network), counter.has_marked(network.kinds, targets)
 
   claim 0 <= source < counter.open_ends.size and counter.open_ends[source].is_for(graph.node_count)
-  claim shared_nodes(counter.open_ends[source], counter.targets)
-    == graph.open_to(source, broker, targets, _ => true)
+  claim shared_nodes(counter.open_ends[source], counter.targets) == open.size
   claim shared_nodes(counter.open_ends[source], counter.labeled_targets)
-    == graph.open_to(source, broker, targets, node => kind_at(kinds, node) is not none)
+    == labeled_among(kinds, open)
   claim every kind, set in counter.targets_by_kind {
-    shared_nodes(counter.open_ends[source], set)
-      == graph.open_to(source, broker, targets, node => kind_at(kinds, node) == kind)
+    shared_nodes(counter.open_ends[source], set) == kind_among(kinds, kind, open)
   } by {
     shared_nodes_end_open_paths(
       graph,
@@ -120,46 +113,4 @@ proof fn sets_give_the_tallies(
     targets,
     node => kind_at(kinds, node) is not none,
   )
-}
-
-proof fn open_roles_follow_from_tallies(
-  network: Categorized,
-  source: Int,
-  broker: Int,
-  targets: [Int],
-) {
-  claim every role: Role {
-    network.open_targets(source, broker, targets, role)
-      == from_open_tallies(network, role, source, broker, targets)
-  }
-
-  if targets.size > 0 {
-    open_roles_follow_from_tallies(network, source, broker, targets[..targets.size - 1])
-  }
-}
-
-spec fn from_open_tallies(
-  network: Categorized,
-  role: Role,
-  source: Int,
-  broker: Int,
-  targets: [Int],
-) -> Int {
-  (graph, kinds) = (network.graph, network.kinds)
-  all = graph.open_to(source, broker, targets, _ => true)
-  (some(kind), some(own)) = (kind_at(kinds, source), kind_at(kinds, broker)) else {
-    return if role is :unlabeled { all } else { 0 }
-  }
-
-  labeled = graph.open_to(source, broker, targets, node => kind_at(kinds, node) is not none)
-  inside = graph.open_to(source, broker, targets, node => kind_at(kinds, node) == own)
-  alike = graph.open_to(source, broker, targets, node => kind_at(kinds, node) == kind)
-  match (role, kind == own) {
-    (:unlabeled, _) => all - labeled
-    (:coordinator, true) | (:gatekeeper, false) => inside
-    (:representative, true) => labeled - inside
-    (:consultant, false) => alike
-    (:liaison, false) => labeled - inside - alike
-    else => 0
-  }
 }

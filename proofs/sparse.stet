@@ -2,17 +2,6 @@
 
 part of wholinks
 
-// The paths from one source that have a role, whether or not they're open.
-spec fn targets_in_role(
-  kinds: [Int?],
-  role: Role,
-  source: Int,
-  broker: Int,
-  targets: [Int],
-) -> Int {
-  targets.count(target => has_role(kinds, role, source, broker, target))
-}
-
 spec fn pairs_in_role(
   kinds: [Int?],
   role: Role,
@@ -23,32 +12,21 @@ spec fn pairs_in_role(
   sources.sum(source => targets_in_role(kinds, role, source, broker, targets))
 }
 
-proof fn each_pair_has_one_role(kinds: [Int?], sources: [Int], broker: Int, targets: [Int]) {
-  claim sources.size * targets.size
-    == pairs_in_role(kinds, :coordinator, sources, broker, targets)
-      + pairs_in_role(kinds, :gatekeeper, sources, broker, targets)
-      + pairs_in_role(kinds, :representative, sources, broker, targets)
-      + pairs_in_role(kinds, :consultant, sources, broker, targets)
-      + pairs_in_role(kinds, :liaison, sources, broker, targets)
-      + pairs_in_role(kinds, :unlabeled, sources, broker, targets)
+proof fn an_unlabeled_broker_has_one_role(
+  kinds: [Int?],
+  sources: [Int],
+  broker: Int,
+  targets: [Int],
+) {
+  require kind_at(kinds, broker) is none
+  claim every role: Role {
+    pairs_in_role(kinds, role, sources, broker, targets)
+      == if role is :unlabeled { sources.size * targets.size } else { 0 }
+  }
 
   if sources.last() is some(source) {
-    each_pair_has_one_role(kinds, sources[..sources.size - 1], broker, targets)
-    each_target_has_one_role(kinds, source, broker, targets)
-  }
-}
-
-proof fn each_target_has_one_role(kinds: [Int?], source: Int, broker: Int, targets: [Int]) {
-  claim targets.size
-    == targets_in_role(kinds, :coordinator, source, broker, targets)
-      + targets_in_role(kinds, :gatekeeper, source, broker, targets)
-      + targets_in_role(kinds, :representative, source, broker, targets)
-      + targets_in_role(kinds, :consultant, source, broker, targets)
-      + targets_in_role(kinds, :liaison, source, broker, targets)
-      + targets_in_role(kinds, :unlabeled, source, broker, targets)
-
-  if targets.size > 0 {
-    each_target_has_one_role(kinds, source, broker, targets[..targets.size - 1])
+    an_unlabeled_broker_has_one_role(kinds, sources[..sources.size - 1], broker, targets)
+    roles_follow_from_tallies(kinds, source, broker, targets)
   }
 }
 
