@@ -32,9 +32,6 @@ fn Cutoff.leaves_out(self, step: F64) -> Bool {
   (@weight - step) * 1e15 > @weight
 }
 
-// The steps that lead to a broker, or those that lead on from it.
-type Side = inward | outward
-
 // Some of a broker's neighbors on one side, in order, and the weight of each one's step.
 data Steps { nodes: List<Int> = [], weights: List<F64> = [] }
 

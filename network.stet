@@ -34,15 +34,8 @@ pub type Graph {
           == (other != node and has_edge(@direction, @edges, other, node))
     }
   }
-  claim are_step_weights(@steps_out, @successors, @edges, @weights, true, @direction is :undirected)
-  claim are_step_weights(
-    @steps_in,
-    @predecessors,
-    @edges,
-    @weights,
-    @direction is :undirected,
-    true,
-  )
+  claim are_step_weights(@steps_out, @successors, @direction, @edges, @weights, :outward)
+  claim are_step_weights(@steps_in, @predecessors, @direction, @edges, @weights, :inward)
 
 // Makes a graph from `(source, target)` pairs. Give an undirected edge once, in either order.
 pub fn Graph.new(direction: Direction, node_count: Size, edges: [(Int, Int)]) -> Graph
@@ -61,31 +54,30 @@ pub fn Graph.new(direction: Direction, node_count: Size, edges: [(Int, Int)]) ->
     if not (0 <= target < node_count) { fail Problem.node_out_of_range(at, target) }
   }
 
-  (successors, steps_out) = neighbors(node_count, edges, true, direction is :undirected)
-  (predecessors, steps_in) = neighbors(node_count, edges, direction is :undirected, true)
+  (successors, steps_out) = neighbors(direction, node_count, edges, :outward)
+  (predecessors, steps_in) = neighbors(direction, node_count, edges, :inward)
   Graph { direction, node_count, edges, successors, predecessors, steps_out, steps_in }
 }
 
-// Lists the other nodes that each node reaches in one step, along an edge or against it, and gives
-// each step the number of its edges as a weight.
+// Lists each node's neighbors on one side, and gives each step the number of its edges as a weight.
 fn neighbors(
+  direction: Direction,
   node_count: Size,
   edges: [(Int, Int)],
-  along: Bool,
-  against: Bool,
+  side: Side,
 ) -> (List<List<Int>>, StepWeights) {
   require every edge in edges { 0 <= edge.0 < node_count and 0 <= edge.1 < node_count }
   claim result.0.size == node_count
   claim every node in 0..node_count { is_rising(result.0[node]) }
   claim every node in 0..node_count {
     every other: Int {
-      result.0[node].has(other) == is_step(edges, along, against, node, other)
+      result.0[node].has(other) == is_step(direction, edges, side.step(node, other))
     }
   }
 
-  claim are_step_weights(result.1, result.0, edges, none, along, against)
+  claim are_step_weights(result.1, result.0, direction, edges, none, side)
 
-  lists = edge_ends(node_count, edges, along, against)
+  lists = edge_ends(direction, node_count, edges, side)
   var sets = List<List<Int>>(), steps = StepWeights()
   for node, list in lists {
     invariant sets.size == node
@@ -94,7 +86,7 @@ fn neighbors(
       is_rising(others) and every other: Int { others.has(other) == lists[done].has(other) }
     }
 
-    invariant are_step_weights(steps, sets, edges, none, along, against)
+    invariant are_step_weights(steps, sets, direction, edges, none, side)
 
     reached = list.sorted()
     others = without_repeats(reached)
@@ -103,7 +95,7 @@ fn neighbors(
 
     prove every at, other in others {
       stored_weight(steps, node, at) is some(total)
-        and is_step_total(total, edges, none, along, against, node, other)
+        and is_step_total(total, direction, edges, none, side.step(node, other))
     }
 
     sets.push(others)
@@ -112,30 +104,36 @@ fn neighbors(
   (sets, steps)
 }
 
-// Lists where each node's edges lead, with repeats but without loops.
-fn edge_ends(node_count: Size, edges: [(Int, Int)], along: Bool, against: Bool) -> List<List<Int>> {
+// Lists the far ends of each node's edges on one side, with repeats but without loops.
+fn edge_ends(
+  direction: Direction,
+  node_count: Size,
+  edges: [(Int, Int)],
+  side: Side,
+) -> List<List<Int>> {
   proved require every edge in edges { 0 <= edge.0 < node_count and 0 <= edge.1 < node_count }
   claim result.size == node_count
   claim every node in 0..node_count {
     every other: Int {
-      result[node].has(other) == is_step(edges, along, against, node, other)
+      result[node].has(other) == is_step(direction, edges, side.step(node, other))
         and result[node].count_of(other)
-          == edges.count(edge => leads(edge, along, against, node, other))
+          == edges.count(edge => is_part_of(direction, edge, side.step(node, other)))
     }
   }
 
   var lists = List.filled(node_count, List<Int>())
-  for at, (source, target) in edges {
+  for at, ends in edges {
     invariant every node in 0..node_count {
       every other: Int {
         lists[node].count_of(other)
-          == edges[..at].count(edge => leads(edge, along, against, node, other))
+          == edges[..at].count(edge => is_part_of(direction, edge, side.step(node, other)))
       }
     }
 
-    if source == target { continue }
-    if along { lists[source].push(target) }
-    if against { lists[target].push(source) }
+    (near, far) = side.near_and_far(ends)
+    if near == far { continue }
+    lists[near].push(far)
+    if direction is :undirected { lists[far].push(near) }
   }
 
   lists
@@ -314,10 +312,6 @@ spec fn has_label<T: Exact>(labels: [T?], node: Int, label: T) -> Bool {
 // Whether the edges, as they were given, lead directly from one node to another.
 spec fn has_edge(direction: Direction, edges: [(Int, Int)], from: Int, to: Int) -> Bool {
   edges.has((from, to)) or (direction is :undirected and edges.has((to, from)))
-}
-
-spec fn is_step(edges: [(Int, Int)], along: Bool, against: Bool, from: Int, to: Int) -> Bool {
-  from != to and ((along and edges.has((from, to))) or (against and edges.has((to, from))))
 }
 
 spec fn is_rising(nodes: [Int]) -> Bool {

@@ -171,7 +171,7 @@ spec fn Graph.has_strength(self, broker: Int, path: OpenPath) -> Bool {
 
 spec fn Graph.is_step_weight(self, total: F64, from: Int, to: Int) -> Bool {
   opaque
-  is_step_total(total, @edges, @weights, true, @direction is :undirected, from, to)
+  is_step_total(total, @direction, @edges, @weights, (from, to))
 }
 
 spec fn fits_role(role: Role, source: Int?, broker: Int?, target: Int?) -> Bool {

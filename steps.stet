@@ -3,6 +3,15 @@
 
 part of wholinks
 
+// The steps that lead to a node, or those that lead on from it. An undirected edge is on both sides
+// of each of its ends.
+type Side = inward | outward
+
+// Returns the end that has a directed edge on this side of it, and then the other end.
+fn Side.near_and_far(self, edge: (Int, Int)) -> (Int, Int) {
+  if self is :outward { edge } else { (edge.1, edge.0) }
+}
+
 // For each node, a weight for each of its neighbors, in their order. A graph without weights leaves
 // out the nodes that repeat no edge, since their steps all weigh 1.
 type StepWeights = Map<Int, List<F64>>
@@ -27,26 +36,26 @@ fn repeat_counts(others: [Int], reached: [Int]) -> List<F64> {
   others.map(other => F64(position_in(reached, other + 1) - position_in(reached, other)))
 }
 
-// Adds up the weights of the steps that `neighbors` listed, along the edges or against them.
+// Adds up the weights of the steps that `neighbors` listed on one side.
 fn step_totals(
   sets: [List<Int>],
+  direction: Direction,
   edges: [(Int, Int)],
   weights: List<F64>,
-  along: Bool,
-  against: Bool,
+  side: Side,
 ) -> StepWeights {
   proved require weights.size == edges.size
   proved require every edge in edges { 0 <= edge.0 < sets.size and 0 <= edge.1 < sets.size }
   proved require every node, others in sets {
     is_rising(others) and every other: Int {
-      others.has(other) == is_step(edges, along, against, node, other)
+      others.has(other) == is_step(direction, edges, side.step(node, other))
     }
   }
 
-  claim are_step_weights(result, sets, edges, some(weights), along, against)
+  claim are_step_weights(result, sets, direction, edges, some(weights), side)
 
   var lists = List.filled(sets.size, List<(Int, F64)>())
-  for at, (source, target) in edges {
+  for at, ends in edges {
     invariant lists.size == sets.size
     invariant every node, reached in lists {
       every step in reached { sets[node].has(step.0) }
@@ -56,19 +65,24 @@ fn step_totals(
       every other: Int {
         identical(
           weights_to(reached, other),
-          weights_of(edges[..at], weights, edge => leads(edge, along, against, node, other)),
+          weights_of(
+            edges[..at],
+            weights,
+            edge => is_part_of(direction, edge, side.step(node, other)),
+          ),
         )
       }
     }
 
-    if source == target { continue }
-    if along { lists[source].push((target, weights[at])) }
-    if against { lists[target].push((source, weights[at])) }
+    (near, far) = side.near_and_far(ends)
+    if near == far { continue }
+    lists[near].push((far, weights[at]))
+    if direction is :undirected { lists[far].push((near, weights[at])) }
   }
 
   var steps = StepWeights()
   for node, others in sets {
-    invariant are_step_weights(steps, sets[..node], edges, some(weights), along, against)
+    invariant are_step_weights(steps, sets[..node], direction, edges, some(weights), side)
 
     steps[node] = totals_by_neighbor(others, lists[node])
   }
@@ -96,16 +110,16 @@ fn totals_by_neighbor(others: [Int], reached: [(Int, F64)]) -> List<F64> {
 spec fn are_step_weights(
   steps: StepWeights,
   sets: [List<Int>],
+  direction: Direction,
   edges: [(Int, Int)],
   weights: List<F64>?,
-  along: Bool,
-  against: Bool,
+  side: Side,
 ) -> Bool {
   opaque
   every node, others in sets {
     every at, other in others {
       stored_weight(steps, node, at) is some(total)
-        and is_step_total(total, edges, weights, along, against, node, other)
+        and is_step_total(total, direction, edges, weights, side.step(node, other))
     }
   }
 }
@@ -118,23 +132,30 @@ spec fn stored_weight(steps: StepWeights, node: Int, at: Int) -> F64? {
 // weights.
 spec fn is_step_total(
   total: F64,
+  direction: Direction,
   edges: [(Int, Int)],
   weights: List<F64>?,
-  along: Bool,
-  against: Bool,
-  from: Int,
-  to: Int,
+  step: (Int, Int),
 ) -> Bool {
   opaque
   match weights {
     some(given) =>
-      is_exact_sum(total, weights_of(edges, given, edge => leads(edge, along, against, from, to)))
-    none => is_float_of(total, edges.count(edge => leads(edge, along, against, from, to)))
+      is_exact_sum(total, weights_of(edges, given, edge => is_part_of(direction, edge, step)))
+    none => is_float_of(total, edges.count(edge => is_part_of(direction, edge, step)))
   }
 }
 
-spec fn leads(edge: (Int, Int), along: Bool, against: Bool, from: Int, to: Int) -> Bool {
-  from != to and ((along and edge == (from, to)) or (against and edge == (to, from)))
+// The step between a node and its neighbor on this side, as `(from, to)`.
+spec fn Side.step(self, node: Int, other: Int) -> (Int, Int) {
+  if self is :outward { (node, other) } else { (other, node) }
+}
+
+spec fn is_step(direction: Direction, edges: [(Int, Int)], step: (Int, Int)) -> Bool {
+  step.0 != step.1 and has_edge(direction, edges, step.0, step.1)
+}
+
+spec fn is_part_of(direction: Direction, edge: (Int, Int), step: (Int, Int)) -> Bool {
+  step.0 != step.1 and (edge == step or (direction is :undirected and edge == (step.1, step.0)))
 }
 
 spec fn weights_to(reached: [(Int, F64)], other: Int) -> [F64] {

@@ -57,8 +57,8 @@ fn Graph.with_weights(take self, take weights: List<F64>) -> Graph fails Problem
   require weights.size == @edges.size
 
   if weights.find_where(weight => not is_weight(weight)) is some(edge) { fail :bad_weight(edge) }
-  @steps_out = step_totals(@successors, @edges, weights, true, @direction is :undirected)
-  @steps_in = step_totals(@predecessors, @edges, weights, @direction is :undirected, true)
+  @steps_out = step_totals(@successors, @direction, @edges, weights, :outward)
+  @steps_in = step_totals(@predecessors, @direction, @edges, weights, :inward)
   @weights = weights
   self
 }

@@ -29,36 +29,6 @@ proof fn no_repeats_were_dropped(others: [Int], reached: [Int]) {
   a_count_has_a_float(1.0, 1)
 }
 
-// A step against the edges is the same step, seen from its other end.
-proof fn either_end_gives_the_same_weights(
-  edges: [(Int, Int)],
-  weights: [F64],
-  both_ways: Bool,
-  from: Int,
-  to: Int,
-) {
-  claim identical(
-    weights_of(edges, weights, edge => leads(edge, both_ways, true, to, from)),
-    weights_of(edges, weights, edge => leads(edge, true, both_ways, from, to)),
-  )
-}
-
-proof fn either_end_gives_the_same_total(
-  total: F64,
-  edges: [(Int, Int)],
-  weights: List<F64>?,
-  both_ways: Bool,
-  from: Int,
-  to: Int,
-) {
-  require is_step_total(total, edges, weights, both_ways, true, to, from)
-  claim is_step_total(total, edges, weights, true, both_ways, from, to)
-
-  if weights is some(given) {
-    either_end_gives_the_same_weights(edges, given, both_ways, from, to)
-  }
-}
-
 spec fn Graph.neighbors_on(self, broker: Int, side: Side) -> [Int] {
   if not (0 <= broker < @node_count) { return [] }
   if side is :inward { @predecessors[broker] } else { @successors[broker] }
@@ -95,22 +65,6 @@ proof fn stored_steps_are_weighed(graph: Graph, broker: Int, side: Side) {
     graph.are_weighed(graph.predecessors[broker], graph.steps_in.get(broker), broker, side)
   } else {
     graph.are_weighed(graph.successors[broker], graph.steps_out.get(broker), broker, side)
-  }
-
-  prove every at, source in graph.predecessors[broker] {
-    stored_weight(graph.steps_in, broker, at) is some(total)
-      and graph.is_step_weight(total, source, broker)
-  } by {
-    if stored_weight(graph.steps_in, broker, at) is some(total) {
-      either_end_gives_the_same_total(
-        total,
-        graph.edges,
-        graph.weights,
-        graph.direction is :undirected,
-        source,
-        broker,
-      )
-    }
   }
 }
 
