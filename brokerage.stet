@@ -103,21 +103,14 @@ fn PathCounter.count_through(
   claim @is_clear_for(network)
   claim every role: Role { result.of_role(role) == network.credit(broker, role, cutoff) }
 
-  graph = network.graph
-  if cutoff.keeps_all() {
-    sources = graph.predecessors[broker]
-    targets = graph.successors[broker]
-    proof kept_pairs_earn_the_credit(network, sources, broker, targets, cutoff)
-    return @count_between(network, sources, broker, targets)
-  }
-
-  into = graph.kept_steps(broker, :inward, cutoff)
-  onward = graph.kept_steps(broker, :outward, cutoff)
-  proof kept_pairs_earn_the_credit(network, into.nodes, broker, onward.nodes, cutoff)
-  @count_between(network, into.nodes, broker, onward.nodes)
+  network.graph.with_kept_steps(broker, cutoff, (into, onward) => {
+    proof kept_pairs_earn_the_credit(network, into.nodes, broker, onward.nodes, cutoff)
+    @count_between(network, into.nodes, broker, onward.nodes)
+  })
 }
 
-// Counts the open paths from some of a broker's predecessors to some of its successors.
+// Counts the open paths from some of a broker's predecessors to some of its successors, in
+// whichever way is quicker.
 fn PathCounter.count_between(
   edit self,
   network: Categorized,

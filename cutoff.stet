@@ -32,36 +32,52 @@ fn Cutoff.leaves_out(self, step: F64) -> Bool {
   (@weight - step) * 1e15 > @weight
 }
 
-// Some of a broker's neighbors on one side, in order, and the weight of each one's step.
-data Steps { nodes: List<Int> = [], weights: List<F64> = [] }
+// Lends `work` the steps that a cutoff keeps, to a broker and on from it.
+inline fn Graph.with_kept_steps<T: Owned>(
+  self,
+  broker: Int,
+  cutoff: Cutoff,
+  work: fn(Steps, Steps) -> T,
+) -> T {
+  // With no cutoff, sifting would give the same steps. But it copies them, and counting around a
+  // hub would take twice as long.
+  if cutoff.keeps_all() { return work(@inward.steps(broker), @outward.steps(broker)) }
 
-fn Graph.kept_steps(self, broker: Int, side: Side, cutoff: Cutoff) -> Steps {
+  (sources, weights_in) = @sift_steps(broker, :inward, cutoff)
+  (targets, weights_out) = @sift_steps(broker, :outward, cutoff)
+  work(
+    Steps { nodes: sources, weights: weights_in },
+    Steps { nodes: targets, weights: weights_out },
+  )
+}
+
+// Copies the nodes and weights of a broker's steps on one side, without the weak ones.
+fn Graph.sift_steps(self, broker: Int, side: Side, cutoff: Cutoff) -> (List<Int>, List<F64>) {
   proved require 0 <= broker < @node_count and not cutoff.keeps_all()
-  claim @are_kept(result.nodes, broker, side, cutoff)
-  claim @are_weighed(result.nodes, result.weights, broker, side)
+  claim @are_kept(result.0, broker, side, cutoff)
+  claim @are_weighed(Steps { nodes: result.0, weights: result.1 }, broker, side)
 
-  others = if side is :inward { @predecessors[broker] } else { @successors[broker] }
-  steps = if side is :inward { @steps_in.get(broker) } else { @steps_out.get(broker) }
-  var kept = Steps {}
-  kept.nodes.reserve(others.size)
-  kept.weights.reserve(others.size)
-  proof stored_steps_are_weighed(self, broker, side)
-  for at, other in others {
-    invariant is_rising(kept.nodes) and kept.weights.size == kept.nodes.size
-    invariant every node in kept.nodes { at > 0 and node <= others[at - 1] }
+  steps = if side is :inward { @inward.steps(broker) } else { @outward.steps(broker) }
+  var nodes = List<Int>(), weights = List<F64>()
+  nodes.reserve(steps.nodes.size)
+  weights.reserve(steps.nodes.size)
+  proof stored_steps_are_weighed(self, broker)
+  for at, other in steps.nodes {
+    invariant is_rising(nodes) and weights.size == nodes.size
+    invariant every node in nodes { at > 0 and node <= steps.nodes[at - 1] }
     invariant every node: Int {
-      kept.nodes.has(node)
-        == (others[..at].has(node) and not @is_weak_beside(broker, side, node, cutoff))
+      nodes.has(node)
+        == (steps.nodes[..at].has(node) and not @is_weak_beside(broker, side, node, cutoff))
     }
 
-    weight = step_weight(steps, at)
+    weight = steps.weight(at)
     proof its_weight_decides(self, weight, broker, side, other, cutoff)
     if cutoff.leaves_out(weight) { continue }
-    kept.nodes.push(other)
-    kept.weights.push(weight)
+    nodes.push(other)
+    weights.push(weight)
   }
 
-  kept
+  (nodes, weights)
 }
 
 // The claims about cutoffs are written in terms of these definitions.

@@ -32,8 +32,8 @@ fn Graph.is_dense(self) -> Bool {
   if @edges.size < words { return false }
 
   var uses = 0
-  for broker, targets in @successors {
-    if @is_quicker_by_sets(targets) { uses += @predecessors[broker].size }
+  for broker, targets in @outward.neighbors {
+    if @is_quicker_by_sets(targets) { uses += @inward.neighbors[broker].size }
   }
 
   uses >= 2 * words
@@ -62,7 +62,7 @@ fn Graph.open_ends(self) -> List<NodeSet> {
   }
 
   var sets = List<NodeSet>()
-  for source, direct in @successors {
+  for source, direct in @outward.neighbors {
     invariant sets.size == source
 
     var ends = copy everyone

@@ -11,31 +11,18 @@ pub type Graph {
   pub readonly edges: List<(Int, Int)>,
   // Each edge's weight, or none in a graph that was made without weights.
   weights: List<F64>? = none,
-  // For each node, the other nodes that it links to and that link to it, sorted and without
-  // repeats.
-  successors: List<List<Int>>,
-  predecessors: List<List<Int>>,
-  // The weight of the step to each successor, and from each predecessor.
-  steps_out: StepWeights,
-  steps_in: StepWeights,
+  // The steps that lead to each node, and those that lead on from it.
+  inward: StepTable,
+  outward: StepTable,
 }
   claim every edge in @edges { 0 <= edge.0 < @node_count and 0 <= edge.1 < @node_count }
   claim if @weights is some(weights) {
     weights.size == @edges.size and every weight in weights { is_weight(weight) }
   }
-  claim @successors.size == @node_count and @predecessors.size == @node_count
-  claim every node in 0..@node_count {
-    is_rising(@successors[node]) and is_rising(@predecessors[node])
-  }
-  claim every node in 0..@node_count {
-    every other: Int {
-      @successors[node].has(other) == (other != node and has_edge(@direction, @edges, node, other))
-        and @predecessors[node].has(other)
-          == (other != node and has_edge(@direction, @edges, other, node))
-    }
-  }
-  claim are_step_weights(@steps_out, @successors, @direction, @edges, @weights, :outward)
-  claim are_step_weights(@steps_in, @predecessors, @direction, @edges, @weights, :inward)
+  claim @inward.has_true_neighbors(:inward, @direction, @node_count, @edges)
+  claim @outward.has_true_neighbors(:outward, @direction, @node_count, @edges)
+  claim @inward.has_true_weights(:inward, @direction, @edges, @weights)
+  claim @outward.has_true_weights(:outward, @direction, @edges, @weights)
 
 // Makes a graph from `(source, target)` pairs. Give an undirected edge once, in either order.
 pub fn Graph.new(direction: Direction, node_count: Size, edges: [(Int, Int)]) -> Graph
@@ -54,89 +41,9 @@ pub fn Graph.new(direction: Direction, node_count: Size, edges: [(Int, Int)]) ->
     if not (0 <= target < node_count) { fail Problem.node_out_of_range(at, target) }
   }
 
-  (successors, steps_out) = neighbors(direction, node_count, edges, :outward)
-  (predecessors, steps_in) = neighbors(direction, node_count, edges, :inward)
-  Graph { direction, node_count, edges, successors, predecessors, steps_out, steps_in }
-}
-
-// Lists each node's neighbors on one side, and gives each step the number of its edges as a weight.
-fn neighbors(
-  direction: Direction,
-  node_count: Size,
-  edges: [(Int, Int)],
-  side: Side,
-) -> (List<List<Int>>, StepWeights) {
-  require every edge in edges { 0 <= edge.0 < node_count and 0 <= edge.1 < node_count }
-  claim result.0.size == node_count
-  claim every node in 0..node_count { is_rising(result.0[node]) }
-  claim every node in 0..node_count {
-    every other: Int {
-      result.0[node].has(other) == is_step(direction, edges, side.step(node, other))
-    }
-  }
-
-  claim are_step_weights(result.1, result.0, direction, edges, none, side)
-
-  lists = edge_ends(direction, node_count, edges, side)
-  var sets = List<List<Int>>(), steps = StepWeights()
-  for node, list in lists {
-    invariant sets.size == node
-    invariant every done, _ in steps { done < node }
-    invariant every done, others in sets {
-      is_rising(others) and every other: Int { others.has(other) == lists[done].has(other) }
-    }
-
-    invariant are_step_weights(steps, sets, direction, edges, none, side)
-
-    reached = list.sorted()
-    others = without_repeats(reached)
-    if others.size < reached.size { steps[node] = repeat_counts(others, reached) }
-    proof no_repeats_were_dropped(others, reached)
-
-    prove every at, other in others {
-      stored_weight(steps, node, at) is some(total)
-        and is_step_total(total, direction, edges, none, side.step(node, other))
-    }
-
-    sets.push(others)
-  }
-
-  (sets, steps)
-}
-
-// Lists the far ends of each node's edges on one side, with repeats but without loops.
-fn edge_ends(
-  direction: Direction,
-  node_count: Size,
-  edges: [(Int, Int)],
-  side: Side,
-) -> List<List<Int>> {
-  proved require every edge in edges { 0 <= edge.0 < node_count and 0 <= edge.1 < node_count }
-  claim result.size == node_count
-  claim every node in 0..node_count {
-    every other: Int {
-      result[node].has(other) == is_step(direction, edges, side.step(node, other))
-        and result[node].count_of(other)
-          == edges.count(edge => is_part_of(direction, edge, side.step(node, other)))
-    }
-  }
-
-  var lists = List.filled(node_count, List<Int>())
-  for at, ends in edges {
-    invariant every node in 0..node_count {
-      every other: Int {
-        lists[node].count_of(other)
-          == edges[..at].count(edge => is_part_of(direction, edge, side.step(node, other)))
-      }
-    }
-
-    (near, far) = side.near_and_far(ends)
-    if near == far { continue }
-    lists[near].push(far)
-    if direction is :undirected { lists[far].push(near) }
-  }
-
-  lists
+  inward = StepTable.new(:inward, direction, node_count, edges)
+  outward = StepTable.new(:outward, direction, node_count, edges)
+  Graph { direction, node_count, edges, inward, outward }
 }
 
 fn without_repeats(take nodes: List<Int>) -> List<Int> {

@@ -52,41 +52,24 @@ pub fn Categorized.open_paths(self, broker: Int, cutoff: Cutoff = no_cutoff) -> 
     result.count(path => path.role == role) == @credit(broker, role, cutoff)
   }
 
-  if cutoff.keeps_all() {
-    sources = @graph.predecessors[broker]
-    targets = @graph.successors[broker]
-    steps_in = @graph.steps_in.get(broker)
-    steps_out = @graph.steps_out.get(broker)
-    proof kept_pairs_earn_the_credit(self, sources, broker, targets, cutoff)
-    proof stored_steps_are_weighed(@graph, broker, :inward)
-    proof stored_steps_are_weighed(@graph, broker, :outward)
-    return @list_between(sources, steps_in, broker, targets, steps_out)
-  }
-
-  into = @graph.kept_steps(broker, :inward, cutoff)
-  onward = @graph.kept_steps(broker, :outward, cutoff)
-  proof kept_pairs_earn_the_credit(self, into.nodes, broker, onward.nodes, cutoff)
-  @list_between(into.nodes, into.weights, broker, onward.nodes, onward.weights)
+  proof stored_steps_are_weighed(@graph, broker)
+  @graph.with_kept_steps(broker, cutoff, (into, onward) => {
+    proof kept_pairs_earn_the_credit(self, into.nodes, broker, onward.nodes, cutoff)
+    @list_between(into, broker, onward)
+  })
 }
 
 // Lists the open paths from some of a broker's predecessors to some of its successors.
-fn Categorized.list_between(
-  self,
-  sources: [Int],
-  steps_in: read List<F64>?,
-  broker: Int,
-  targets: [Int],
-  steps_out: read List<F64>?,
-) -> List<OpenPath> {
-  proved require @graph.are_neighbors(sources, broker, targets) and is_rising(sources)
-  proved require @graph.are_weighed(sources, steps_in, broker, :inward)
-  proved require @graph.are_weighed(targets, steps_out, broker, :outward)
+fn Categorized.list_between(self, into: Steps, broker: Int, onward: Steps) -> List<OpenPath> {
+  proved require @graph.are_neighbors(into.nodes, broker, onward.nodes) and is_rising(into.nodes)
+  proved require @graph.are_weighed(into, broker, :inward)
+  proved require @graph.are_weighed(onward, broker, :outward)
   claim every path in result {
-    sources.has(path.source) and targets.has(path.target) and @is_open_path(broker, path)
+    into.nodes.has(path.source) and onward.nodes.has(path.target) and @is_open_path(broker, path)
   }
 
-  claim every source in sources {
-    every target in targets {
+  claim every source in into.nodes {
+    every target in onward.nodes {
       if @graph.is_open(source, broker, target) { has_path(result, source, target) }
     }
   }
@@ -94,9 +77,10 @@ fn Categorized.list_between(
   claim is_in_order(result)
   claim every path in result { @graph.has_strength(broker, path) }
   claim every role: Role {
-    result.count(path => path.role == role) == @open_pairs(sources, broker, targets, role)
+    result.count(path => path.role == role) == @open_pairs(into.nodes, broker, onward.nodes, role)
   }
 
+  (sources, targets) = (into.nodes, onward.nodes)
   var paths = List<OpenPath>()
   for at, source in sources {
     // The prover can find this one for itself, but only by its longer search.
@@ -104,6 +88,7 @@ fn Categorized.list_between(
       sources.has(path.source) and targets.has(path.target) and @is_open_path(broker, path)
     }
 
+    invariant every path in paths { @graph.has_strength(broker, path) }
     invariant is_in_order(paths)
     invariant every path in paths { at > 0 and path.source <= sources[at - 1] }
     invariant every role: Role {
@@ -116,7 +101,20 @@ fn Categorized.list_between(
       }
     }
 
+    direct = @graph.outward.neighbors[source]
+    first = into.weight(at)
     for position, target in targets {
+      invariant every path in paths { @graph.has_strength(broker, path) }
+      invariant every from in sources[..at] {
+        every to in targets {
+          if @graph.is_open(from, broker, to) { has_path(paths, from, to) }
+        }
+      }
+
+      invariant every to in targets[..position] {
+        if @graph.is_open(source, broker, to) { has_path(paths, source, to) }
+      }
+
       invariant is_in_order(paths)
       invariant every path in paths {
         path.source < source
@@ -129,9 +127,9 @@ fn Categorized.list_between(
             + @open_targets(source, broker, targets[..position], role)
       }
 
-      if source == target or is_listed(@graph.successors[source], target) { continue }
+      if source == target or is_listed(direct, target) { continue }
       role = role_of(@kinds[source], @kinds[broker], @kinds[target])
-      (first, second) = (step_weight(steps_in, at), step_weight(steps_out, position))
+      second = onward.weight(position)
       path = OpenPath { source, target, role, strength: min(first, second) }
       proof lighter_step_is_the_strength(@graph, broker, first, second, path)
       paths.push(path)

@@ -97,7 +97,7 @@ fn SparseCounter.remove_closed(
   spec before = counts
 
   // A direct edge closes a path even if it's below the cutoff.
-  direct = network.graph.successors[source]
+  direct = network.graph.outward.neighbors[source]
 
   // Scanning a hub's successors for each of its small neighbors would take quadratic time.
   if direct.size <= targets.size * scans_per_search {

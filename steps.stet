@@ -1,5 +1,6 @@
-// The weight of a step from one node to another, which is the total of the edges that lead there.
-// These are worked out with the graph, so that listing a node's paths never searches the edges.
+// Each node's steps. A step leads from one node to a different one, and weighs the total of the
+// edges that lead there. They're worked out with the graph, so that listing a node's paths never
+// searches the edges.
 
 part of wholinks
 
@@ -7,17 +8,116 @@ part of wholinks
 // of each of its ends.
 type Side = inward | outward
 
-// Returns the end that has a directed edge on this side of it, and then the other end.
+// Returns an edge's source and then its target for `:outward`, and the reverse for `:inward`.
 fn Side.near_and_far(self, edge: (Int, Int)) -> (Int, Int) {
   if self is :outward { edge } else { (edge.1, edge.0) }
 }
 
-// For each node, a weight for each of its neighbors, in their order. A graph without weights leaves
-// out the nodes that repeat no edge, since their steps all weigh 1.
-type StepWeights = Map<Int, List<F64>>
+// A node's steps on one side, or those of them that a cutoff keeps.
+type Steps {
+  // The neighbor at the far end of each step, sorted and without repeats.
+  nodes: [Int],
+  // Each step's weight, or none if they all weigh 1.
+  weights: [F64]?,
+}
 
-fn step_weight(steps: read List<F64>?, position: Int) -> F64 {
-  if steps is some(weights) { weights[position] } else { 1.0 }
+fn Steps.weight(self, at: Int) -> F64 {
+  if @weights is some(weights) { weights[at] } else { 1.0 }
+}
+
+// Stores every node's `Steps` on one side. Counting paths jumps from one node's neighbors to
+// another's, and is about 8% slower on a large graph if the weights are stored among them.
+type StepTable {
+  neighbors: List<List<Int>> = [],
+  // A graph without weights has none for a node that repeats no edge, and the list stops at the
+  // last node that does.
+  weights: List<List<F64>?> = [],
+}
+
+fn StepTable.steps(self, node: Int) -> Steps {
+  Steps { nodes: @neighbors[node], weights: @weights_at(node) }
+}
+
+fn StepTable.weights_at(self, node: Int) -> [F64]? {
+  if @weights.get(node) is some(some(stored)) { stored } else { none }
+}
+
+// Gives each step the number of its edges as a weight.
+fn StepTable.new(
+  side: Side,
+  direction: Direction,
+  node_count: Size,
+  edges: [(Int, Int)],
+) -> StepTable {
+  require every edge in edges { 0 <= edge.0 < node_count and 0 <= edge.1 < node_count }
+  claim result.has_true_neighbors(side, direction, node_count, edges)
+  claim result.has_true_weights(side, direction, edges, none)
+
+  lists = edge_ends(side, direction, node_count, edges)
+  var table = StepTable {}
+  table.neighbors.reserve(node_count)
+  for node, list in lists {
+    invariant table.neighbors.size == node
+    invariant table.weights.size <= node
+    invariant every done, others in table.neighbors {
+      is_rising(others) and every other: Int { others.has(other) == lists[done].has(other) }
+    }
+
+    invariant table.has_true_weights(side, direction, edges, none)
+
+    reached = list.sorted()
+    others = without_repeats(reached)
+    if others.size < reached.size {
+      table.weights.grow_to(node, none)
+      table.weights.push(repeat_counts(others, reached))
+    }
+
+    proof no_repeats_were_dropped(others, reached)
+
+    prove every at, other in others {
+      stored_weight(table.weights_at(node), at) is some(total)
+        and is_step_total(total, direction, edges, none, side.step(node, other))
+    }
+
+    table.neighbors.push(others)
+  }
+
+  table
+}
+
+// Lists the far ends of each node's edges on one side, with repeats but without loops.
+fn edge_ends(
+  side: Side,
+  direction: Direction,
+  node_count: Size,
+  edges: [(Int, Int)],
+) -> List<List<Int>> {
+  proved require every edge in edges { 0 <= edge.0 < node_count and 0 <= edge.1 < node_count }
+  claim result.size == node_count
+  claim every node in 0..node_count {
+    every other: Int {
+      result[node].has(other) == is_step(direction, edges, side.step(node, other))
+        and result[node].count_of(other)
+          == edges.count(edge => is_part_of(direction, edge, side.step(node, other)))
+    }
+  }
+
+  var lists = List.filled(node_count, List<Int>())
+  for at, ends in edges {
+    invariant every node in 0..node_count {
+      every other: Int {
+        lists[node].count_of(other)
+          == edges[..at].count(edge => is_part_of(direction, edge, side.step(node, other)))
+      }
+    }
+
+    (near, far) = side.near_and_far(ends)
+    if near == far { continue }
+    lists[near].push(far)
+    if direction is :undirected { lists[far].push(near) }
+  }
+
+  lists
 }
 
 // Counts how often each of `others` is in a sorted list.
@@ -36,29 +136,28 @@ fn repeat_counts(others: [Int], reached: [Int]) -> List<F64> {
   others.map(other => F64(position_in(reached, other + 1) - position_in(reached, other)))
 }
 
-// Adds up the weights of the steps that `neighbors` listed on one side.
-fn step_totals(
-  sets: [List<Int>],
+// Gives each step the total of its edges' weights.
+fn StepTable.weigh(
+  edit self,
+  side: Side,
   direction: Direction,
   edges: [(Int, Int)],
   weights: List<F64>,
-  side: Side,
-) -> StepWeights {
+) {
   proved require weights.size == edges.size
-  proved require every edge in edges { 0 <= edge.0 < sets.size and 0 <= edge.1 < sets.size }
-  proved require every node, others in sets {
-    is_rising(others) and every other: Int {
-      others.has(other) == is_step(direction, edges, side.step(node, other))
-    }
+  proved require every edge in edges {
+    0 <= edge.0 < @neighbors.size and 0 <= edge.1 < @neighbors.size
   }
 
-  claim are_step_weights(result, sets, direction, edges, some(weights), side)
+  proved require @has_true_neighbors(side, direction, @neighbors.size, edges)
+  claim identical(@neighbors, old @neighbors)
+  claim @has_true_weights(side, direction, edges, some(weights))
 
-  var lists = List.filled(sets.size, List<(Int, F64)>())
+  var lists = List.filled(@neighbors.size, List<(Int, F64)>())
   for at, ends in edges {
-    invariant lists.size == sets.size
+    invariant lists.size == @neighbors.size
     invariant every node, reached in lists {
-      every step in reached { sets[node].has(step.0) }
+      every step in reached { @neighbors[node].has(step.0) }
     }
 
     invariant every node, reached in lists {
@@ -80,14 +179,23 @@ fn step_totals(
     if direction is :undirected { lists[far].push((near, weights[at])) }
   }
 
-  var steps = StepWeights()
-  for node, others in sets {
-    invariant are_step_weights(steps, sets[..node], direction, edges, some(weights), side)
+  @weights.clear()
+  for node, others in @neighbors {
+    invariant @weights.size == node
+    invariant every done in 0..node {
+      every at, other in @neighbors[done] {
+        stored_weight(@weights_at(done), at) is some(total)
+          and is_step_total(total, direction, edges, some(weights), side.step(done, other))
+      }
+    }
 
-    steps[node] = totals_by_neighbor(others, lists[node])
+    totals = totals_by_neighbor(others, lists[node])
+    prove every at, other in others {
+      is_step_total(totals[at], direction, edges, some(weights), side.step(node, other))
+    }
+
+    @weights.push(totals)
   }
-
-  steps
 }
 
 fn totals_by_neighbor(others: [Int], reached: [(Int, F64)]) -> List<F64> {
@@ -107,25 +215,39 @@ fn totals_by_neighbor(others: [Int], reached: [(Int, F64)]) -> List<F64> {
 
 // The claims above are written in terms of these definitions.
 
-spec fn are_step_weights(
-  steps: StepWeights,
-  sets: [List<Int>],
+// Each node's list has just the other nodes that the edges give it on that side, in order.
+spec fn StepTable.has_true_neighbors(
+  self,
+  side: Side,
+  direction: Direction,
+  node_count: Int,
+  edges: [(Int, Int)],
+) -> Bool {
+  @neighbors.size == node_count and every node, others in @neighbors {
+    is_rising(others) and every other: Int {
+      others.has(other) == is_step(direction, edges, side.step(node, other))
+    }
+  }
+}
+
+spec fn StepTable.has_true_weights(
+  self,
+  side: Side,
   direction: Direction,
   edges: [(Int, Int)],
   weights: List<F64>?,
-  side: Side,
 ) -> Bool {
   opaque
-  every node, others in sets {
+  every node, others in @neighbors {
     every at, other in others {
-      stored_weight(steps, node, at) is some(total)
+      stored_weight(@weights_at(node), at) is some(total)
         and is_step_total(total, direction, edges, weights, side.step(node, other))
     }
   }
 }
 
-spec fn stored_weight(steps: StepWeights, node: Int, at: Int) -> F64? {
-  if steps.get(node) is some(weights) { weights.get(at) } else { some(1.0) }
+spec fn stored_weight(weights: [F64]?, at: Int) -> F64? {
+  if weights is some(stored) { stored.get(at) } else { some(1.0) }
 }
 
 // The total is the exact sum of the edges that make a step, or their number if there are no

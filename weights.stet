@@ -57,8 +57,8 @@ fn Graph.with_weights(take self, take weights: List<F64>) -> Graph fails Problem
   require weights.size == @edges.size
 
   if weights.find_where(weight => not is_weight(weight)) is some(edge) { fail :bad_weight(edge) }
-  @steps_out = step_totals(@successors, @direction, @edges, weights, :outward)
-  @steps_in = step_totals(@predecessors, @direction, @edges, weights, :inward)
+  @inward.weigh(:inward, @direction, @edges, weights)
+  @outward.weigh(:outward, @direction, @edges, weights)
   @weights = weights
   self
 }

@@ -77,8 +77,8 @@ spec fn Categorized.open_pairs(
 spec fn Graph.are_neighbors(self, sources: [Int], broker: Int, targets: [Int]) -> Bool {
   0 <= broker < @node_count
     and is_rising(targets)
-    and (every source in sources { @predecessors[broker].has(source) })
-    and every target in targets { @successors[broker].has(target) }
+    and (every source in sources { @inward.neighbors[broker].has(source) })
+    and every target in targets { @outward.neighbors[broker].has(target) }
 }
 
 // Two lists without repeats have the same sum, if the nodes that only one has add nothing.

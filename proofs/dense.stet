@@ -18,7 +18,7 @@ spec fn Graph.are_open_ends(self, sets: [NodeSet]) -> Bool {
 
 spec fn Graph.are_ends_for(self, ends: NodeSet, source: Int) -> Bool {
   0 <= source < @node_count and ends.is_for(@node_count) and every node in 0..@node_count {
-    ends.has(node) == (node != source and not @successors[source].has(node))
+    ends.has(node) == (node != source and not @outward.neighbors[source].has(node))
   }
 }
 

@@ -43,7 +43,7 @@ spec fn shared_in_role(
 }
 
 spec fn Categorized.targets_of(self, node: Int) -> [Int] {
-  if 0 <= node < @graph.successors.size { @graph.successors[node] } else { [] }
+  if 0 <= node < @graph.outward.neighbors.size { @graph.outward.neighbors[node] } else { [] }
 }
 
 spec fn Categorized.round_trips(self, source: Int, broker: Int, targets: [Int], role: Role) -> Int {
@@ -72,7 +72,7 @@ proof fn either_list_can_be_scanned(kinds: [Int?], source: Int, broker: Int, xs:
 // Each path from a predecessor is a round trip, or closed by a direct edge, or open.
 proof fn what_is_left_is_open(network: Categorized, source: Int, broker: Int, targets: [Int]) {
   require 0 <= broker < network.graph.node_count, 0 <= source < network.graph.node_count
-  require network.graph.predecessors[broker].has(source)
+  require network.graph.inward.neighbors[broker].has(source)
   require is_rising(targets), every target in targets { network.targets_of(broker).has(target) }
   claim every role: Role {
     targets_in_role(network.kinds, role, source, broker, targets)

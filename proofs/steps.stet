@@ -31,7 +31,7 @@ proof fn no_repeats_were_dropped(others: [Int], reached: [Int]) {
 
 spec fn Graph.neighbors_on(self, broker: Int, side: Side) -> [Int] {
   if not (0 <= broker < @node_count) { return [] }
-  if side is :inward { @predecessors[broker] } else { @successors[broker] }
+  if side is :inward { @inward.neighbors[broker] } else { @outward.neighbors[broker] }
 }
 
 spec fn Graph.is_weight_beside(self, total: F64, broker: Int, side: Side, other: Int) -> Bool {
@@ -42,30 +42,18 @@ spec fn Graph.is_weight_beside(self, total: F64, broker: Int, side: Side, other:
   }
 }
 
-// `step_weight` gives the true weight of the step between a broker and each of these nodes.
-spec fn Graph.are_weighed(
-  self,
-  nodes: [Int],
-  steps: read List<F64>?,
-  broker: Int,
-  side: Side,
-) -> Bool {
-  every at, other in nodes {
-    if steps is some(weights) {
-      at < weights.size and @is_weight_beside(weights[at], broker, side, other)
-    } else {
-      @is_weight_beside(1.0, broker, side, other)
-    }
+// `Steps.weight` gives the true weight of each of these steps beside a broker.
+spec fn Graph.are_weighed(self, steps: Steps, broker: Int, side: Side) -> Bool {
+  every at, other in steps.nodes {
+    stored_weight(steps.weights, at) is some(total)
+      and @is_weight_beside(total, broker, side, other)
   }
 }
 
-proof fn stored_steps_are_weighed(graph: Graph, broker: Int, side: Side) {
+proof fn stored_steps_are_weighed(graph: Graph, broker: Int) {
   require 0 <= broker < graph.node_count
-  claim if side is :inward {
-    graph.are_weighed(graph.predecessors[broker], graph.steps_in.get(broker), broker, side)
-  } else {
-    graph.are_weighed(graph.successors[broker], graph.steps_out.get(broker), broker, side)
-  }
+  claim graph.are_weighed(graph.inward.steps(broker), broker, :inward)
+  claim graph.are_weighed(graph.outward.steps(broker), broker, :outward)
 }
 
 // Names the two weights that `has_strength` says there are.
