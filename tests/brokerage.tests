@@ -1,27 +1,10 @@
 import random
-import wholinks { Categorized, Direction, Role }
-import ./samples { Sample, karate_edges, karate_sides, lettered }
-
-// `open_paths` is the plain version, which visits every path.
-fn expect_counts_of_listed_paths(network: Categorized) {
-  by_node = network.brokerage()
-  expect by_node.size == network.graph.node_count
-  for broker, counts in by_node {
-    paths = network.open_paths(broker)
-    expect counts.total() == paths.size
-    for role in Role.all {
-      expect counts.of_role(role) == paths.count(path => path.role == role)
-    }
-  }
-
-  total = network.total_brokerage()
-  for role in Role.all {
-    expect total.of_role(role) == by_node.sum(counts => counts.of_role(role))
-  }
-}
+import wholinks { Cutoff, Direction }
+import ./checks { expect_counts_of_listed_paths }
+import ./samples { Sample, karate_edges, karate_sides, lettered, weighted }
 
 test "the counts are those of the listed paths" (sample: Sample) {
-  expect_counts_of_listed_paths(sample.categorized())
+  expect_counts_of_listed_paths(sample.categorized(), Cutoff(0.0))
 }
 
 test "the counts are right for every directed graph of four nodes" {
@@ -39,20 +22,26 @@ test "the counts are right for every directed graph of four nodes" {
       if ((chosen >> bit) & 1) == 1 { edges.push(pair) }
     }
 
-    expect_counts_of_listed_paths(lettered(:directed, letters, edges))
+    expect_counts_of_listed_paths(lettered(:directed, letters, edges), Cutoff(0.0))
   }
 }
 
 // Only a graph like this reaches the binary search.
-test "the counts are right around a hub" (direction: Direction, seed: u32) {
-  var rng = random.new(seed), letters = "", edges = List<(Int, Int)>()
+test "the counts are right around a hub, with or without a cutoff" (
+  direction: Direction,
+  seed: u32,
+) {
+  edges_each = each(1, 2)
+  var rng = random.new(seed), letters = "", edges = List<(Int, Int, F64)>()
   for node in 0..40 {
     letters.push_char(['a', 'b', 'c', '.'][rng.below(4)])
-    if rng.chance(0.8) { edges.push((0, node)) }
-    edges.push((node, rng.below(40)))
+    if rng.chance(0.8) { edges.push((0, node, F64(1 + rng.below(3)))) }
+    for _ in 0..edges_each { edges.push((node, rng.below(40), F64(1 + rng.below(3)))) }
   }
 
-  expect_counts_of_listed_paths(lettered(direction, letters, edges))
+  pairs = edges.map(edge => (edge.0, edge.1))
+  expect_counts_of_listed_paths(lettered(direction, letters, pairs), Cutoff(0.0))
+  expect_counts_of_listed_paths(weighted(direction, letters, edges), Cutoff(2.0))
 }
 
 test "nobody brokers when everyone links to everyone" {

@@ -1,7 +1,11 @@
 import random
-import wholinks { Categorized, Direction, Graph, Measured, Problem, Role, ShuffleTest, Tail }
+import wholinks {
+  Categorized, Cutoff, Direction, Graph, Measured, Problem, Role, ShuffleTest, Tail,
+}
+import ./checks { expect_recorded }
 import ./samples {
-  Sample, WeightedSample, citations, journals, karate_edges, karate_sides, lettered,
+  CutSample, Sample, WeightedSample, citations, journals, karate_edges, karate_sides, lettered,
+  node_count,
 }
 
 fn tested(network: Categorized, rounds: Size) -> ShuffleTest {
@@ -124,37 +128,67 @@ test "a lone path is a gatekeeper's in a third of the shuffles" {
   expect roles[:liaison].mean() == 0.0 and roles[:liaison].z_score() is none
 }
 
-test "each test records what shuffling by hand gives" (sample: Sample, seed: u32) {
-  var network = sample.categorized(), rngs = [random.new(seed); 4]
-  brokers = [4, 0, 4]
-  scores = network.test_assortativity(5, n => rngs[0].below(n)).scores
-  whole = network.test_brokerage(5, n => rngs[1].below(n))
-  by_broker = network.test_brokers(brokers, 5, n => rngs[2].below(n))
-  for role in Role.all {
-    expect whole[role].observed == F64(network.total_brokerage().of_role(role))
-    expect whole[role].scores.size == 5 and by_broker.all(roles => roles[role].scores.size == 5)
+// Returns the real labels, and then each of the shuffles that a test from this seed should get.
+fn shuffled_by_hand(network: Categorized, rounds: Size, seed: u32) -> List<Categorized> {
+  var rng = random.new(seed), moved = copy network
+  var arrangements: List<Categorized> = [network]
+  for _ in 0..rounds {
+    moved.shuffle(n => rng.below(n))
+    arrangements.push(moved)
   }
 
+  arrangements
+}
+
+test "the test of categories records what shuffling by hand gives" (sample: Sample, seed: u32) {
+  var rng = random.new(seed)
+  outcome = sample.categorized().test_assortativity(5, n => rng.below(n))
+  expect outcome.scores
+    == shuffled_by_hand(sample.categorized(), 5, seed)[1..].filter_map(it => it.assortativity())
+}
+
+test "both tests of brokerage record what shuffling by hand gives, with or without a cutoff" (
+  plain: Sample,
+  cut: CutSample,
+  seed: u32,
+) {
+  (network, cutoff) = each((plain.categorized(), Cutoff(0.0)), (cut.categorized(), cut.cutoff()))
+  brokers = [4, 0, 4]
+  var rngs = [random.new(seed); 2]
+  whole = network.test_brokerage(5, n => rngs[0].below(n), cutoff)
+  by_broker = network.test_brokers(brokers, 5, n => rngs[1].below(n), cutoff)
   expect by_broker.size == brokers.size
-  for at, broker in brokers {
-    for role in Role.all {
-      expect by_broker[at][role].observed == F64(network.brokerage()[broker].of_role(role))
+
+  arrangements = shuffled_by_hand(network, 5, seed)
+  for role in Role.all {
+    expect_recorded(whole[role], arrangements.map(it => it.total_brokerage(cutoff).of_role(role)))
+    for at, broker in brokers {
+      expect_recorded(
+        by_broker[at][role],
+        arrangements.map(it => it.brokerage(cutoff)[broker].of_role(role)),
+      )
     }
   }
+}
 
-  var expected = List<F64>()
-  for round in 0..5 {
-    network.shuffle(n => rngs[3].below(n))
-    if network.assortativity() is some(score) { expected.push(score) }
-    for role in Role.all {
-      expect whole[role].scores[round] == F64(network.total_brokerage().of_role(role))
-      for at, broker in brokers {
-        expect by_broker[at][role].scores[round] == F64(network.brokerage()[broker].of_role(role))
+// README.md gives this as the way to save memory.
+test "brokers that are tested in batches from one seed get the results of one call" (
+  sample: CutSample,
+  seed: u32,
+) {
+  (network, cutoff) = (sample.categorized(), sample.cutoff())
+  brokers = List.filled_by(node_count, node => node)
+  var first_rng = random.new(seed)
+  together = network.test_brokers(brokers, 3, n => first_rng.below(n), cutoff)
+  for batch in brokers.chunks(each(1, 4)) {
+    var rng = random.new(seed)
+    for at, roles in network.test_brokers(batch, 3, n => rng.below(n), cutoff) {
+      for role, outcome in roles {
+        expected = together[batch[at]][role]
+        expect outcome.observed == expected.observed and outcome.scores == expected.scores
       }
     }
   }
-
-  expect scores == expected
 }
 
 test "three shuffles of numbers, worked by hand" {

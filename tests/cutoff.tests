@@ -1,23 +1,7 @@
-import random
-import wholinks { Categorized, Cutoff, Direction, Role, ShuffleTest }
+import wholinks { Categorized, Cutoff, Direction, Role }
+import ./checks { by_role, expect_counts_of_listed_paths, expect_recorded }
 import ./samples {
-  CutSample, Lehmer, Weight, citations, exactly, journals, lettered, node_count, weighted,
-}
-
-fn expect_counts_of_listed_paths(network: Categorized, cutoff: Cutoff) {
-  by_node = network.brokerage(cutoff)
-  expect by_node.size == network.graph.node_count
-  for broker, counts in by_node {
-    paths = network.open_paths(broker, cutoff)
-    for role in Role.all {
-      expect counts.of_role(role) == paths.count(path => path.role == role)
-    }
-  }
-
-  total = network.total_brokerage(cutoff)
-  for role in Role.all {
-    expect total.of_role(role) == by_node.sum(counts => counts.of_role(role))
-  }
+  CutSample, Lehmer, Sample, Weight, citations, exactly, journals, lettered, node_count, weighted,
 }
 
 // Gives each path's source, broker, target, role and strength, and checks that the counts agree.
@@ -39,8 +23,7 @@ test "a cutoff of 5 leaves the journals three paths, and their table and score" 
   expect listed(fields, 5.0)
     == [(3, 0, 1, :gatekeeper, 5.0), (4, 0, 1, :unlabeled, 7.5), (2, 3, 0, :representative, 5.0)]
 
-  expect Role.all.map(role => fields.total_brokerage(Cutoff(5.0)).of_role(role))
-    == [0, 1, 1, 0, 0, 1]
+  expect by_role(fields.total_brokerage(Cutoff(5.0))) == [0, 1, 1, 0, 0, 1]
   expect fields.mixing().links().sum(link => link.edges) == 7
   expect fields.assortativity()?.to_fixed(9) == "0.856630824"
 }
@@ -61,7 +44,26 @@ test "one graph takes several cutoffs, in any order" {
     fields.total_brokerage(Cutoff(0.0)),
     fields.total_brokerage(),
   ] {
-    expect Role.all.map(role => total.of_role(role)) == [0, 2, 3, 1, 0, 2]
+    expect by_role(total) == [0, 2, 3, 1, 0, 2]
+  }
+}
+
+test "giving no cutoff is giving one of 0" (sample: Sample) {
+  (network, zero) = (sample.categorized(), Cutoff(0.0))
+  expect by_role(network.total_brokerage()) == by_role(network.total_brokerage(zero))
+  expect network.brokerage().map(by_role) == network.brokerage(zero).map(by_role)
+  for broker in 0..node_count {
+    expect network.open_paths(broker) == network.open_paths(broker, zero)
+  }
+
+  without = [network.test_brokerage(3, _ => 0)] + network.test_brokers([4, 0], 3, _ => 0)
+  with_zero =
+    [network.test_brokerage(3, _ => 0, zero)] + network.test_brokers([4, 0], 3, _ => 0, zero)
+  for at, roles in with_zero {
+    for role, outcome in roles {
+      expect without[at][role].observed == outcome.observed
+      expect without[at][role].scores == outcome.scores
+    }
   }
 }
 
@@ -199,18 +201,6 @@ test "a cutoff is right for every directed graph of three nodes with weak and st
   }
 }
 
-// Only a graph like this reaches the binary search.
-test "the counts that a cutoff leaves are right around a hub" (direction: Direction, seed: u32) {
-  var rng = random.new(seed), letters = "", edges = List<(Int, Int, F64)>()
-  for node in 0..40 {
-    letters.push_char(['a', 'b', 'c', '.'][rng.below(4)])
-    if rng.chance(0.8) { edges.push((0, node, F64(1 + rng.below(3)))) }
-    for _ in 0..2 { edges.push((node, rng.below(40), F64(1 + rng.below(3)))) }
-  }
-
-  expect_counts_of_listed_paths(weighted(direction, letters, edges), Cutoff(2.0))
-}
-
 test "a hub's ten billion paths are counted without visiting them" {
   edges = List.filled_by(200_000, leaf => (0, leaf + 1, if leaf % 2 == 0 { 1.0 } else { 10.0 }))
   counts = weighted(:undirected, "a".repeat(200_001), edges).brokerage(Cutoff(10.0))[0]
@@ -226,55 +216,4 @@ test "a cutoff applies to the journals' real labels and to every shuffle" {
   whole = fields.test_brokerage(3, _ => 0, Cutoff(5.0))
   expect whole[:gatekeeper].observed == 1.0 and whole[:gatekeeper].scores == [1.0, 1.0, 1.0]
   expect whole[:consultant].observed == 0.0 and whole[:consultant].scores == [0.0, 0.0, 0.0]
-}
-
-test "with a cutoff, each test records what shuffling by hand gives" (
-  sample: CutSample,
-  seed: u32,
-) {
-  var network = sample.categorized(), rngs = [random.new(seed); 3]
-  (cutoff, brokers) = (sample.cutoff(), [4, 0, 4])
-  whole = network.test_brokerage(3, n => rngs[0].below(n), cutoff)
-  by_broker = network.test_brokers(brokers, 3, n => rngs[1].below(n), cutoff)
-
-  // The real labels come first, and then the three shuffles.
-  var arrangements: List<Categorized> = [network]
-  for _ in 0..3 {
-    network.shuffle(n => rngs[2].below(n))
-    arrangements.push(network)
-  }
-
-  for role in Role.all {
-    expect_recorded(whole[role], arrangements.map(it => it.total_brokerage(cutoff).of_role(role)))
-    for at, broker in brokers {
-      expect_recorded(
-        by_broker[at][role],
-        arrangements.map(it => it.brokerage(cutoff)[broker].of_role(role)),
-      )
-    }
-  }
-}
-
-// README.md gives this as the way to save memory.
-test "brokers that are tested in batches from one seed get the results of one call" (
-  sample: CutSample,
-  seed: u32,
-) {
-  (network, cutoff) = (sample.categorized(), sample.cutoff())
-  brokers = List.filled_by(node_count, node => node)
-  var first_rng = random.new(seed)
-  together = network.test_brokers(brokers, 3, n => first_rng.below(n), cutoff)
-  for batch in brokers.chunks(each(1, 4)) {
-    var rng = random.new(seed)
-    for at, roles in network.test_brokers(batch, 3, n => rng.below(n), cutoff) {
-      for role, outcome in roles {
-        expected = together[batch[at]][role]
-        expect outcome.observed == expected.observed and outcome.scores == expected.scores
-      }
-    }
-  }
-}
-
-fn expect_recorded(outcome: ShuffleTest, counts: [Int]) {
-  expect outcome.observed == F64(counts[0]) and outcome.scores == counts[1..].map(n => F64(n))
 }

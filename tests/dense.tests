@@ -1,6 +1,7 @@
 // Graphs with enough links to be counted 64 nodes at a time, against the lists of their paths.
 import random
-import wholinks { Categorized, Cutoff, Direction, Role }
+import wholinks { Categorized, Cutoff, Direction }
+import ./checks { by_role, expect_counts_of_listed_paths, expect_recorded, listed_counts }
 import ./samples { weighted }
 
 // Each node has its own chance of linking, so that some brokers have few targets and some have
@@ -23,11 +24,6 @@ fn dense(
   weighted(direction, labels, edges)
 }
 
-fn listed_counts(network: Categorized, broker: Int, cutoff: Cutoff) -> List<Int> {
-  paths = network.open_paths(broker, cutoff)
-  Role.all.map(role => paths.count(path => path.role == role))
-}
-
 test "a dense graph's counts are those of its listed paths" (
   direction: Direction,
   has_cutoff: Bool,
@@ -35,10 +31,7 @@ test "a dense graph's counts are those of its listed paths" (
 ) {
   var rng = random.new(seed)
   network = dense(direction, 30, ["a", "ab", "abc.", "abcdefgh."][rng.below(4)], edit rng)
-  cutoff = Cutoff(if has_cutoff { 2.0 } else { 0.0 })
-  for broker, counts in network.brokerage(cutoff) {
-    expect Role.all.map(role => counts.of_role(role)) == listed_counts(network, broker, cutoff)
-  }
+  expect_counts_of_listed_paths(network, Cutoff(if has_cutoff { 2.0 } else { 0.0 }))
 }
 
 test "dense counts are right on each side of 64 nodes, and after a shuffle" {
@@ -54,8 +47,7 @@ test "dense counts are right on each side of 64 nodes, and after a shuffle" {
   for at, broker in brokers {
     shuffled = listed_counts(network, broker, cutoff)
     for role, outcome in by_broker[at] {
-      expect outcome.observed == F64(real[at][Int(role)])
-      expect outcome.scores == [F64(shuffled[Int(role)])]
+      expect_recorded(outcome, [real[at][Int(role)], shuffled[Int(role)]])
     }
   }
 }
@@ -72,6 +64,5 @@ test "a dense graph has the same known counts when lone nodes make it sparse" {
   network = weighted(:directed, "abc.".repeat(10) + ".".repeat(each(0, 1000)), edges)
   (cutoff, expected) =
     each((0.0, [252, 672, 672, 504, 672, 3948]), (2.0, [93, 286, 279, 216, 298, 1700]))
-  total = network.total_brokerage(Cutoff(cutoff))
-  expect Role.all.map(role => total.of_role(role)) == expected
+  expect by_role(network.total_brokerage(Cutoff(cutoff))) == expected
 }
