@@ -1,17 +1,9 @@
 // Checks that testing brokerage on a small, dense graph is quick, and gives the known counts.
 // test/dense.sh runs it.
 import wholinks { Categorized, Cutoff, Direction, Graph, Role }
-import /test/helpers { confirm, labels, timed_within }
+import /test/helpers { Lehmer, confirm, labels, timed_within }
 
 const journal_count = 500
-
-// The known counts were worked out with these random numbers.
-data Lehmer { state: Int = 1 }
-
-fn Lehmer.below(edit self, limit: Int) -> Int {
-  @state = 48_271 * @state % 2_147_483_647
-  @state % limit
-}
 
 fn half_of_the_pairs(edit numbers: Lehmer) -> List<(Int, Int)> {
   var edges = List<(Int, Int)>()
@@ -24,7 +16,8 @@ fn half_of_the_pairs(edit numbers: Lehmer) -> List<(Int, Int)> {
   edges
 }
 
-// A role's count for the real labels and for the first two rounds, and its high p-value.
+// A role's count for the real labels and for the first two rounds, and its high p-value. They
+// were worked out with `Lehmer`'s numbers.
 table known(role: Role) -> (F64, F64, F64, F64) {
   :coordinator    => (146_392.0, 145_664.0, 148_176.0, 0.729)
   :gatekeeper     => (1_373_347.0, 1_368_637.0, 1_388_849.0, 0.702)

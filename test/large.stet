@@ -1,31 +1,16 @@
 // Checks and times each job on large graphs whose answers are known.
 import random
-import wholinks { Categorized, Graph, Measured }
-import ./helpers { confirm, labels, timed }
+import wholinks { Categorized, Graph }
+import ./helpers { confirm, confirm_scores, half_within_kinds, labels, timed }
 
-// Each node links to five random nodes of its own kind, and five of any kind.
 fn sparse(node_count: Size) {
-  var rng = random.new(1), edges = List<(Int, Int)>()
-  for node in 0..node_count {
-    for _ in 0..5 {
-      edges.push((node, rng.below(node_count / 10) * 10 + node % 10))
-      edges.push((node, rng.below(node_count)))
-    }
-  }
-
+  var rng = random.new(1)
+  edges = half_within_kinds(node_count, edit rng).map(edge => (edge.0, edge.1))
   Console.print("A random graph of {node_count} nodes and {edges.size} edges")
   graph = timed("  graph", () => Graph.new(:directed, node_count, edges))
   kinds = Categorized.new(graph, labels(node_count, 10))
-  sizes = Measured.new(graph, List.filled_by(node_count, node => some(F64(node % 10))))
   confirm("table", timed("  table", () => kinds.mixing()).labeled_edges == edges.size)
-
-  by_kind =
-    timed("  3 shuffles of categories", () => kinds.test_assortativity(3, n => rng.below(n)))
-  by_size = timed("  3 shuffles of numbers", () => sizes.test_assortativity(3, n => rng.below(n)))
-  for outcome in [by_kind, by_size] {
-    confirm("score", outcome.observed is some(score) and score.is_near(0.5, 0.01))
-    confirm("mean", outcome.mean() is some(mean) and mean.is_near(0.0, 0.01))
-  }
+  confirm_scores(kinds, 0.5, 3, edit rng)
 
   paths = timed("  brokerage", () => kinds.total_brokerage()).total()
   confirm("paths", (F64(paths) / F64(node_count)).is_near(100.0, 1.0))

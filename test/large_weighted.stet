@@ -1,36 +1,16 @@
 // Checks and times each job on large weighted graphs whose answers are known.
 import random
 import wholinks { Categorized, Graph, Measured }
-import ./helpers { confirm, labels, timed }
+import ./helpers { confirm, confirm_scores, half_within_kinds, labels, timed }
 
-// Each node has five heavy links to random nodes of its own kind, and five light ones to any kind.
 fn sparse(node_count: Size) {
-  var rng = random.new(1), edges = List<(Int, Int, F64)>()
-  for node in 0..node_count {
-    for _ in 0..5 {
-      edges.push((node, rng.below(node_count / 10) * 10 + node % 10, 0.3))
-      edges.push((node, rng.below(node_count), 0.1))
-    }
-  }
-
+  var rng = random.new(1)
+  edges = half_within_kinds(node_count, edit rng)
   Console.print("A weighted graph of {node_count} nodes and {edges.size} edges")
   graph = timed("  graph", () => Graph.weighted(:directed, node_count, edges))
   kinds = Categorized.new(graph, labels(node_count, 10))
-  sizes = Measured.new(graph, List.filled_by(node_count, node => some(F64(node % 10))))
   confirm("table", timed("  table", () => kinds.mixing()).labeled_weight == F64(2 * node_count))
-
-  by_kind = timed(
-    "  a test with 1 shuffle of categories",
-    () => kinds.test_assortativity(1, n => rng.below(n)),
-  )
-  by_size = timed(
-    "  a test with 1 shuffle of numbers",
-    () => sizes.test_assortativity(1, n => rng.below(n)),
-  )
-  for outcome in [by_kind, by_size] {
-    confirm("score", outcome.observed is some(score) and score.is_near(0.75, 0.01))
-    confirm("mean", outcome.mean() is some(mean) and mean.is_near(0.0, 0.01))
-  }
+  confirm_scores(kinds, 0.75, 1, edit rng)
 
   // A quarter of the paths have two heavy steps.
   strong = timed("  every open path", () => {

@@ -4,8 +4,8 @@ import wholinks {
 }
 import ./checks { expect_recorded }
 import ./samples {
-  CutSample, Sample, WeightedSample, citations, journals, karate_edges, karate_sides, lettered,
-  node_count,
+  CutSample, OutOfNumbers, Sample, WeightedSample, citations, journals, karate_edges, karate_sides,
+  lettered, node_count,
 }
 
 fn tested(network: Categorized, rounds: Size) -> ShuffleTest {
@@ -201,8 +201,7 @@ test "three shuffles of numbers, worked by hand" {
 }
 
 test "the test of numbers records what shuffling by hand gives" (sample: Sample, seed: u32) {
-  values = sample.colors.map(color => color.map(it => [0.5, 2.0, -7.0][Int(it)]))
-  var sizes = Measured.new(sample.graph(), values)
+  var sizes = Measured.new(sample.graph(), sample.numbers())
   var rng = random.new(seed)
   var same_rng = random.new(seed)
   outcome = sizes.test_assortativity(5, n => rng.below(n))
@@ -250,7 +249,7 @@ test "whole weights are shuffled and scored as repeated edges are" (
   seed: u32,
 ) {
   (whole, repeated) = sample.whole_and_repeated()
-  values = sample.colors.map(color => color.map(it => [0.5, 2.0, -7.0][Int(it)]))
+  values = sample.unweighted().numbers()
   var rngs = [random.new(seed); 2]
   expect_same_scores(
     whole.test_assortativity(5, n => rngs[0].below(n)),
@@ -262,8 +261,6 @@ test "whole weights are shuffled and scored as repeated edges are" (
     Measured.new(repeated.graph, values).test_assortativity(5, n => rngs[1].below(n)),
   )
 }
-
-data OutOfNumbers {}
 
 type Job = categories | numbers | whole_graph | one_broker
 

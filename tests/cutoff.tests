@@ -1,7 +1,8 @@
 import wholinks { Categorized, Cutoff, Direction, Role }
+import /test/helpers { Lehmer }
 import ./checks { by_role, expect_counts_of_listed_paths, expect_recorded }
 import ./samples {
-  CutSample, Lehmer, Sample, Weight, citations, exactly, journals, lettered, node_count, weighted,
+  CutSample, Sample, Weight, citations, exactly, journals, lettered, node_count, weighted,
 }
 
 // Gives each path's source, broker, target, role and strength, and checks that the counts agree.

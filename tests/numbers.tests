@@ -1,6 +1,6 @@
 import big { Integer }
 import wholinks { Direction, Graph, Measured }
-import ./samples { Sample, WeightedSample, citations, exactly, karate_edges, node_count }
+import ./samples { Finite, Sample, WeightedSample, citations, exactly, karate_edges, node_count }
 
 fn measured(direction: Direction, values: [F64?], edges: [(Int, Int)]) -> Measured {
   Measured.new(Graph.new(direction, values.size, edges), values)
@@ -91,8 +91,6 @@ fn expect_exact_score(graph: Graph, values: [F64?]) {
   }
 }
 
-type Finite = F64 where it.is_finite()
-
 test "the score is Pearson's, for numbers of any size" (
   sample: Sample,
   values: [Finite?; node_count],
@@ -160,7 +158,7 @@ test "no weight makes up for an end that doesn't vary" {
 
 test "whole weights score as repeated edges do" (sample: WeightedSample) {
   (whole, repeated) = sample.whole_and_repeated()
-  values = sample.colors.map(color => color.map(it => [0.5, 2.0, -7.0][Int(it)]))
+  values = sample.unweighted().numbers()
   actual = Measured.new(whole.graph, values).assortativity()
   match Measured.new(repeated.graph, values).assortativity() {
     some(expected) => expect actual is some(score) and score.is_near(expected, 1e-14)

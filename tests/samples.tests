@@ -15,6 +15,10 @@ pub fn Sample.graph(self) -> Graph {
 
 pub fn Sample.labels(self) -> List<Text?> { @colors.map(color => color.map(it => "{it}")) }
 
+pub fn Sample.numbers(self) -> List<F64?> {
+  @colors.map(color => color.map(it => [0.5, 2.0, -7.0][Int(it)]))
+}
+
 pub fn Sample.categorized(self) -> Categorized { Categorized.new(@graph(), @labels()) }
 
 // Most weights are near a limit or near 1, so that some edges swamp others and some don't.
@@ -103,13 +107,10 @@ pub fn CutSample.cutoff(self) -> Cutoff {
   Cutoff(F64.from_bits(weight.bits() + u64(@floats_above)))
 }
 
-// Random numbers that are easy to repeat in any language, for results that were worked out there.
-pub data Lehmer { state: Int = 1 }
+// A failure of the caller's own. proved.stet has one too, but it's private to the package.
+pub data OutOfNumbers {}
 
-pub fn Lehmer.below(edit self, limit: Int) -> Int {
-  @state = 48_271 * @state % 2_147_483_647
-  @state % limit
-}
+pub type Finite = F64 where it.is_finite()
 
 // Every finite float is a whole number of 2^-1074.
 pub fn exactly(x: F64) -> Integer {

@@ -1,6 +1,6 @@
 import random
 import wholinks { Categorized, Graph, Measured }
-import ./samples { Sample, WeightedSample, lettered }
+import ./samples { OutOfNumbers, Sample, WeightedSample, lettered }
 
 fn letters_of(network: Categorized) -> Text {
   List.filled_by(network.graph.node_count, node => network.label(node) else ".").join("")
@@ -67,8 +67,6 @@ test "a number out of range is refused, and changes nothing" {
 
   expect letters_of(network) == "abc"
 }
-
-data OutOfNumbers {}
 
 test "the caller's own failure is passed on" {
   var network = lettered(:directed, "abc", []), numbers: List<Int> = [0]

@@ -1,6 +1,7 @@
 // Which scores tie in a shuffle test, on graphs that squeeze or blur the differences between them.
 import wholinks { Categorized, Graph, Measured, ShuffleTest, Tail }
-import ./samples { Color, Lehmer, Weight }
+import /test/helpers { Lehmer }
+import ./samples { Color, Finite, Weight }
 
 fn shuffled(edges: [(Int, Int, F64)], values: [F64], rounds: Size) -> ShuffleTest {
   var numbers = Lehmer {}
@@ -65,7 +66,6 @@ test "squeezing the scores together changes no p-value" (levels: [Level; 8], pow
   expect (squeezed.z_score() is none) == (plain.z_score() is none)
 }
 
-type Finite = F64 where it.is_finite()
 type Numbers = List<Finite> where 2 <= it.size <= 12
 
 // Every arrangement of a complete graph has the same score, so any difference is rounding.
