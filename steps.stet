@@ -120,22 +120,6 @@ fn edge_ends(
   lists
 }
 
-// Counts how often each of `others` is in a sorted list.
-fn repeat_counts(others: [Int], reached: [Int]) -> List<F64> {
-  proved require reached.is_sorted()
-  claim result.size == others.size
-  claim every at, other in others { is_float_of(result[at], reached.count_of(other)) }
-
-  prove every other in others {
-    other == Int.max_value()
-      or position_in(reached, other + 1) - position_in(reached, other) == reached.count_of(other)
-  } by {
-    if other < Int.max_value() { run_is_between_positions(reached, other) }
-  }
-
-  others.map(other => F64(position_in(reached, other + 1) - position_in(reached, other)))
-}
-
 // Gives each step the total of its edges' weights.
 fn StepTable.weigh(
   edit self,

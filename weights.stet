@@ -70,31 +70,7 @@ pub fn Graph.weight(self, edge: Int) -> F64 {
   if @weights is some(weights) { weights[edge] } else { 1.0 }
 }
 
-// Returns the weight of each pair that `labeled_ends` gives, or none if the graph has no weights.
-fn Graph.labeled_weights<T: Plain>(self, labels: [T?]) -> List<F64>? {
-  require labels.size == @node_count
-  claim (result is none) == (@weights is none)
-  claim if result is some(kept) and @weights is some(weights) {
-    are_weights_of(kept, scored_arcs(@direction, @edges, labels), weights)
-  }
-
-  weights = try @weights
-  var kept = List<F64>()
-  for at, (source, target) in @edges {
-    if labels[source] is none or labels[target] is none { continue }
-    kept.push(weights[at])
-    if @direction is :undirected { kept.push(weights[at]) }
-  }
-
-  kept
-}
-
 // The claims about weights are written in terms of these definitions.
-
-spec fn are_weights_of(kept: [F64], arcs: [Arc], weights: [F64]) -> Bool {
-  kept.size == arcs.size
-    and every at, arc in arcs { identical(weights.get(arc.edge), some(kept[at])) }
-}
 
 // The total is the exact sum of the chosen edges' weights, with each of them once and nothing else.
 spec fn Graph.is_weight_of(self, total: F64, is_chosen: fn((Int, Int)) -> Bool) -> Bool {

@@ -9,9 +9,11 @@ import unicode
 
 part network
 part weights
+part sorted
 part steps
 part categories
 part mixing
+part scored_edges
 part assortativity
 part numbers
 part cutoff
