@@ -1,4 +1,5 @@
-// The table of links between kinds.
+// The table of links between kinds, and how each edge is counted in it once. The other mixing_
+// files weigh its cells, look them up and print them.
 
 part of wholinks
 
@@ -103,206 +104,6 @@ pub fn Categorized.mixing(self) -> Mixing {
     weights: @weights_by_cell(),
     kinds_by_name,
   }
-}
-
-// Adds up the edges that are labeled at both ends, or else the others, if the graph has weights.
-// Adding up their cells would round twice.
-fn Categorized.weight_by_labeling(self, is_labeled: Bool) -> F64? {
-  claim match @graph.weights {
-    some(weights) => result is some(total)
-      and is_exact_sum(
-        total,
-        weights_of(@graph.edges, weights, edge => @is_labeled(edge) == is_labeled),
-      )
-    none => result is none
-  }
-
-  weights = try @graph.weights
-  var chosen = List<F64>()
-  for at, (source, target) in @graph.edges {
-    invariant identical(
-      chosen,
-      weights_of(@graph.edges[..at], weights, edge => @is_labeled(edge) == is_labeled),
-    )
-
-    if (@kinds[source] is not none and @kinds[target] is not none) == is_labeled {
-      chosen.push(weights[at])
-    }
-  }
-
-  math.exact_sum(chosen)
-}
-
-// Each cell's weights are listed first, since a running exact sum takes 552 bytes, and there may be
-// as many cells as edges.
-fn Categorized.weights_by_cell(self) -> Map<Cell, F64>? {
-  claim (result is none) == (@graph.weights is none)
-  claim if result is some(totals) and @graph.weights is some(weights) {
-    every from: Int?, to: Int? {
-      if @graph.edges.count(edge => @joins(edge, from, to)) > 0 {
-        totals.get(cell_of(@graph.direction, from, to)) is some(total)
-          and is_exact_sum(total, weights_of(@graph.edges, weights, edge => @joins(edge, from, to)))
-      }
-    }
-  }
-
-  weights = try @graph.weights
-  var lists = Map<Cell, List<F64>>()
-  for at, (source, target) in @graph.edges {
-    invariant every from: Int?, to: Int? {
-      match lists.get(cell_of(@graph.direction, from, to)) {
-        some(list) =>
-          identical(list, weights_of(@graph.edges[..at], weights, edge => @joins(edge, from, to)))
-        none => @graph.edges[..at].count(edge => @joins(edge, from, to)) == 0
-      }
-    }
-
-    cell = cell_of(@graph.direction, @kinds[source], @kinds[target])
-    lists.get_or_insert(cell, []).push(weights[at])
-  }
-
-  sums_of(lists)
-}
-
-fn sums_of(lists: Map<Cell, List<F64>>) -> Map<Cell, F64> {
-  claim every cell, list in lists {
-    result.get(cell) is some(total) and is_exact_sum(total, list)
-  }
-
-  var totals = Map<Cell, F64>()
-  for cell, list in lists { totals[cell] = math.exact_sum(list) }
-
-  totals
-}
-
-// Returns the number of edges from one category to another, where none stands for unlabeled nodes.
-// In an undirected graph, either order gives the edges between the two. A name that no node has is
-// refused, since a misspelled one would otherwise look like a category with no links.
-pub fn Mixing.count(self, source: Text?, target: Text?) -> Int fails Problem {
-  claim fails == any label in [source, target] { label is some(name) and not @categories.has(name) }
-
-  @count_kinds(@kind_of(source), @kind_of(target))
-}
-
-// Returns the total weight of the edges that `count` counts, which is 0 if there are none.
-pub fn Mixing.weight(self, source: Text?, target: Text?) -> F64 fails Problem {
-  claim fails == any label in [source, target] { label is some(name) and not @categories.has(name) }
-
-  @weigh_kinds(@kind_of(source), @kind_of(target))
-}
-
-// Looking up the labels of any two nodes gives the weight of the edges between those labels.
-pub proof fn weights_by_name_are_right(network: Categorized, a: Int, b: Int, from: Int?, to: Int?) {
-  require 0 <= a < network.graph.node_count, 0 <= b < network.graph.node_count
-
-  require from == network.kinds[a], to == network.kinds[b]
-  claim if network.mixing() returns table {
-    network.graph.is_weight_of(
-      table.weight(network.label(a), network.label(b)),
-      edge => network.joins(edge, from, to),
-    )
-  }
-}
-
-fn Mixing.kind_of(self, label: Text?) -> Int? fails Problem {
-  name = try label
-  @kinds_by_name.get(name) else fail :unknown_category(name)
-}
-
-fn Mixing.count_kinds(self, source: Int?, target: Int?) -> Int {
-  @counts.get(cell_of(@direction, source, target)) else 0
-}
-
-fn Mixing.weigh_kinds(self, source: Int?, target: Int?) -> F64 {
-  @weigh_cell(cell_of(@direction, source, target), @count_kinds(source, target))
-}
-
-fn Mixing.weigh_cell(self, cell: Cell, edges: Int) -> F64 {
-  if edges > 0 and @weights is some(weights) { weights[cell] } else { F64(edges) }
-}
-
-// Lists the cells that have edges, row by row. Every edge is in exactly one of them.
-pub fn Mixing.links(self) -> List<Link> {
-  claim result.sum(link => link.edges) == @counts.values().sum()
-  claim every link in result {
-    link.edges > 0 and link.edges == @count(link.source, link.target)
-  }
-
-  claim every link in result { identical(link.weight, @weight(link.source, link.target)) }
-  claim result.all_distinct(link => (link.source, link.target))
-
-  last = @categories.size
-  @counts.entry_list()
-    .sorted_by(entry => (entry.key.0 else last, entry.key.1 else last))
-    .map(entry => Link {
-      source: entry.key.0.map(kind => @categories[kind]),
-      target: entry.key.1.map(kind => @categories[kind]),
-      edges: entry.value,
-      weight: @weigh_cell(entry.key, entry.value),
-    })
-}
-
-// Prints each cell's number of edges.
-pub Mixing is Shown {
-  fn text(self) -> Text {
-    @laid_out((source, target) => "{@count_kinds(source, target)}")
-  }
-}
-
-// Returns the printed table with each cell's weight in place of its count. A cell with no edges
-// shows "-", so that a light one doesn't look empty.
-pub fn Mixing.weights_text(self, decimals: Size) -> Text {
-  @laid_out((source, target) => {
-    if @count_kinds(source, target) == 0 { return "-" }
-    with_decimals(@weigh_kinds(source, target), decimals)
-  })
-}
-
-// Puts sources in rows and targets in columns. An undirected table is left blank below its
-// diagonal, so that each edge is shown once.
-fn Mixing.laid_out(self, cell_text: fn(Int?, Int?) -> Text) -> Text {
-  var kinds = List.filled_by(@categories.size, kind => some(kind)), names = @categories.map(heading)
-  if @unlabeled_edges > 0 {
-    kinds.push(none)
-    names.push(unlabeled_heading)
-  }
-
-  var rows: List<List<Text>> = [[""] + names]
-  for row, source in kinds {
-    rows.push(
-      [names[row]] + kinds.map(target => {
-        is_mirrored = @direction is :undirected and comes_before(target, source)
-        if is_mirrored { "" } else { cell_text(source, target) }
-      })
-    )
-  }
-
-  unicode.format_table(rows, [unicode.Align.left] + List.filled(kinds.size, unicode.Align.right))
-}
-
-const unlabeled_heading = "(unlabeled)"
-
-// Quotes a name that would look like another, or like the unlabeled nodes. One that begins with a
-// quote is quoted too, or it could look like a quoted one.
-fn heading(name: Text) -> Text {
-  is_unclear = name.is_empty()
-    or name == unlabeled_heading
-    or unicode.trim(name) != name
-    or name.starts_with("\"")
-
-  if is_unclear { "\"{name}\"" } else { name }
-}
-
-// `to_fixed` stops at 100 decimals, which is where the digits of the lightest weights begin.
-fn with_decimals(weight: F64, decimals: Size) -> Text {
-  if decimals <= 100 { return weight.to_fixed(decimals) }
-
-  // A weight is a whole number of 2^-400, and this rounds a tie up, as `to_fixed` does.
-  units = Integer.from_float(weight.ldexp(400)) else panic("a total of weights is finite")
-  halves = units.mul(Integer.from_int(10).pow(decimals)).shr(399)
-  digits = halves.add_int(1).shr(1).decimal().pad_start(decimals + 1, '0')
-  point = digits.size - decimals
-  "{digits[..point]}.{digits[point..]}"
 }
 
 // The claims above are written in terms of these definitions.

@@ -2,7 +2,8 @@
 // them.
 import ./wholinks { Categorized, Cutoff, Measured, Problem, Role }
 
-// Looking up the labels of any two nodes gives the number of edges between those labels.
+// Looking up the labels of any two nodes gives the number of edges between those labels. Its twin
+// for weights needs private definitions, so it's in mixing_weights.stet.
 pub proof fn counts_by_name_are_right(network: Categorized, a: Int, b: Int) {
   require 0 <= a < network.graph.node_count, 0 <= b < network.graph.node_count
   claim network.mixing().count(network.label(a), network.label(b))

@@ -12,7 +12,7 @@ part weights
 part sorted
 part steps
 part categories
-part mixing
+part mixing, mixing_weights, mixing_lookups, mixing_text
 part scored_edges
 part assortativity
 part numbers
