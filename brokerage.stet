@@ -103,10 +103,10 @@ fn PathCounter.count_through(
   claim @is_clear_for(network)
   claim every role: Role { result.of_role(role) == network.credit(broker, role, cutoff) }
 
-  network.graph.with_kept_steps(broker, cutoff, (into, onward) => {
-    proof kept_pairs_earn_the_credit(network, into.nodes, broker, onward.nodes, cutoff)
-    @count_between(network, into.nodes, broker, onward.nodes)
-  })
+  into = network.graph.kept_steps(broker, :inward, cutoff)
+  onward = network.graph.kept_steps(broker, :outward, cutoff)
+  proof kept_pairs_earn_the_credit(network, into.nodes(), broker, onward.nodes(), cutoff)
+  @count_between(network, into.nodes(), broker, onward.nodes())
 }
 
 // Counts the open paths from some of a broker's predecessors to some of its successors, in

@@ -32,52 +32,46 @@ fn Cutoff.leaves_out(self, step: F64) -> Bool {
   (@weight - step) * 1e15 > @weight
 }
 
-// Lends `work` the steps that a cutoff keeps, to a broker and on from it.
-inline fn Graph.with_kept_steps<T: Owned>(
-  self,
-  broker: Int,
-  cutoff: Cutoff,
-  work: fn(Steps, Steps) -> T,
-) -> T {
-  // With no cutoff, sifting would give the same steps. But it copies them, and counting around a
-  // hub would take twice as long.
-  if cutoff.keeps_all() { return work(@inward.steps(broker), @outward.steps(broker)) }
+// Returns a broker's steps on one side that aren't weak.
+inline fn Graph.kept_steps(self, broker: Int, side: Side, cutoff: Cutoff) -> Steps {
+  proved require 0 <= broker < @node_count
+  claim @are_kept(result.nodes(), broker, side, cutoff)
+  claim @are_weighed(result.nodes(), result.weights(), broker, side)
 
-  (sources, weights_in) = @sift_steps(broker, :inward, cutoff)
-  (targets, weights_out) = @sift_steps(broker, :outward, cutoff)
-  work(
-    Steps { nodes: sources, weights: weights_in },
-    Steps { nodes: targets, weights: weights_out },
-  )
+  proof stored_steps_are_weighed(self, broker)
+
+  // With no cutoff, sifting would keep every step. But it copies them, and counting around a hub
+  // would take twice as long.
+  if cutoff.keeps_all() { @steps(broker, side) } else { @sift_steps(broker, side, cutoff) }
 }
 
-// Copies the nodes and weights of a broker's steps on one side, without the weak ones.
-fn Graph.sift_steps(self, broker: Int, side: Side, cutoff: Cutoff) -> (List<Int>, List<F64>) {
+fn Graph.sift_steps(self, broker: Int, side: Side, cutoff: Cutoff) -> Steps {
   proved require 0 <= broker < @node_count and not cutoff.keeps_all()
-  claim @are_kept(result.0, broker, side, cutoff)
-  claim @are_weighed(Steps { nodes: result.0, weights: result.1 }, broker, side)
+  claim @are_kept(result.nodes(), broker, side, cutoff)
+  claim @are_weighed(result.nodes(), result.weights(), broker, side)
 
-  steps = if side is :inward { @inward.steps(broker) } else { @outward.steps(broker) }
+  steps = @steps(broker, side)
+  (others, stored) = (steps.nodes(), steps.weights())
   var nodes = List<Int>(), weights = List<F64>()
-  nodes.reserve(steps.nodes.size)
-  weights.reserve(steps.nodes.size)
+  nodes.reserve(others.size)
+  weights.reserve(others.size)
   proof stored_steps_are_weighed(self, broker)
-  for at, other in steps.nodes {
+  for at, other in others {
     invariant is_rising(nodes) and weights.size == nodes.size
-    invariant every node in nodes { at > 0 and node <= steps.nodes[at - 1] }
+    invariant every node in nodes { at > 0 and node <= others[at - 1] }
     invariant every node: Int {
       nodes.has(node)
-        == (steps.nodes[..at].has(node) and not @is_weak_beside(broker, side, node, cutoff))
+        == (others[..at].has(node) and not @is_weak_beside(broker, side, node, cutoff))
     }
 
-    weight = steps.weight(at)
+    weight = step_weight(stored, at)
     proof its_weight_decides(self, weight, broker, side, other, cutoff)
     if cutoff.leaves_out(weight) { continue }
     nodes.push(other)
     weights.push(weight)
   }
 
-  (nodes, weights)
+  :sifted(nodes, weights)
 }
 
 // The claims about cutoffs are written in terms of these definitions.

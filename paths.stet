@@ -52,24 +52,26 @@ pub fn Categorized.open_paths(self, broker: Int, cutoff: Cutoff = no_cutoff) -> 
     result.count(path => path.role == role) == @credit(broker, role, cutoff)
   }
 
-  proof stored_steps_are_weighed(@graph, broker)
-  @graph.with_kept_steps(broker, cutoff, (into, onward) => {
-    proof kept_pairs_earn_the_credit(self, into.nodes, broker, onward.nodes, cutoff)
-    @list_between(into, broker, onward)
-  })
+  into = @graph.kept_steps(broker, :inward, cutoff)
+  onward = @graph.kept_steps(broker, :outward, cutoff)
+  proof kept_pairs_earn_the_credit(self, into.nodes(), broker, onward.nodes(), cutoff)
+  @list_between(into, broker, onward)
 }
 
 // Lists the open paths from some of a broker's predecessors to some of its successors.
 fn Categorized.list_between(self, into: Steps, broker: Int, onward: Steps) -> List<OpenPath> {
-  proved require @graph.are_neighbors(into.nodes, broker, onward.nodes) and is_rising(into.nodes)
-  proved require @graph.are_weighed(into, broker, :inward)
-  proved require @graph.are_weighed(onward, broker, :outward)
+  proved require @graph.are_neighbors(into.nodes(), broker, onward.nodes())
+    and is_rising(into.nodes())
+  proved require @graph.are_weighed(into.nodes(), into.weights(), broker, :inward)
+  proved require @graph.are_weighed(onward.nodes(), onward.weights(), broker, :outward)
   claim every path in result {
-    into.nodes.has(path.source) and onward.nodes.has(path.target) and @is_open_path(broker, path)
+    into.nodes().has(path.source)
+      and onward.nodes().has(path.target)
+      and @is_open_path(broker, path)
   }
 
-  claim every source in into.nodes {
-    every target in onward.nodes {
+  claim every source in into.nodes() {
+    every target in onward.nodes() {
       if @graph.is_open(source, broker, target) { has_path(result, source, target) }
     }
   }
@@ -77,10 +79,12 @@ fn Categorized.list_between(self, into: Steps, broker: Int, onward: Steps) -> Li
   claim is_in_order(result)
   claim every path in result { @graph.has_strength(broker, path) }
   claim every role: Role {
-    result.count(path => path.role == role) == @open_pairs(into.nodes, broker, onward.nodes, role)
+    result.count(path => path.role == role)
+      == @open_pairs(into.nodes(), broker, onward.nodes(), role)
   }
 
-  (sources, targets) = (into.nodes, onward.nodes)
+  (sources, targets) = (into.nodes(), onward.nodes())
+  (weights_in, weights_out) = (into.weights(), onward.weights())
   var paths = List<OpenPath>()
   for at, source in sources {
     // The prover can find this one for itself, but only by its longer search.
@@ -102,8 +106,12 @@ fn Categorized.list_between(self, into: Steps, broker: Int, onward: Steps) -> Li
     }
 
     direct = @graph.outward.neighbors[source]
-    first = into.weight(at)
+    first = step_weight(weights_in, at)
     for position, target in targets {
+      invariant every path in paths {
+        sources.has(path.source) and targets.has(path.target) and @is_open_path(broker, path)
+      }
+
       invariant every path in paths { @graph.has_strength(broker, path) }
       invariant every from in sources[..at] {
         every to in targets {
@@ -129,9 +137,10 @@ fn Categorized.list_between(self, into: Steps, broker: Int, onward: Steps) -> Li
 
       if source == target or is_listed(direct, target) { continue }
       role = role_of(@kinds[source], @kinds[broker], @kinds[target])
-      second = onward.weight(position)
+      second = step_weight(weights_out, position)
       path = OpenPath { source, target, role, strength: min(first, second) }
       proof lighter_step_is_the_strength(@graph, broker, first, second, path)
+      prove @is_open_path(broker, path)
       paths.push(path)
     }
   }

@@ -13,33 +13,43 @@ fn Side.near_and_far(self, edge: (Int, Int)) -> (Int, Int) {
   if self is :outward { edge } else { (edge.1, edge.0) }
 }
 
-// A node's steps on one side, or those of them that a cutoff keeps.
-type Steps {
-  // The neighbor at the far end of each step, sorted and without repeats.
-  nodes: [Int],
-  // Each step's weight, or none if they all weigh 1.
-  weights: [F64]?,
-}
-
-fn Steps.weight(self, at: Int) -> F64 {
-  if @weights is some(weights) { weights[at] } else { 1.0 }
-}
-
-// Stores every node's `Steps` on one side. Counting paths jumps from one node's neighbors to
+// Stores every node's steps on one side. Counting paths jumps from one node's neighbors to
 // another's, and is about 8% slower on a large graph if the weights are stored among them.
 type StepTable {
+  // For each node, the far end of each of its steps, sorted and without repeats.
   neighbors: List<List<Int>> = [],
-  // A graph without weights has none for a node that repeats no edge, and the list stops at the
-  // last node that does.
-  weights: List<List<F64>?> = [],
+  // Those steps' weights. A graph without weights leaves out the nodes that repeat no edge.
+  weights: Map<Int, List<F64>> = Map(),
 }
 
-fn StepTable.steps(self, node: Int) -> Steps {
-  Steps { nodes: @neighbors[node], weights: @weights_at(node) }
+// One node's steps on one side: all that are stored, or a copy without the weak ones. Stored
+// weights are only looked up when they're asked for, since counting paths doesn't need them.
+type Steps =
+  | stored(nodes: [Int], table: read StepTable, node: Int)
+  | sifted(nodes: List<Int>, weights: List<F64>)
+
+fn Graph.steps(self, node: Int, side: Side) -> Steps {
+  table = if side is :inward { @inward } else { @outward }
+  :stored(table.neighbors[node], table, node)
 }
 
-fn StepTable.weights_at(self, node: Int) -> [F64]? {
-  if @weights.get(node) is some(some(stored)) { stored } else { none }
+fn Steps.nodes(self) -> [Int] {
+  match self {
+    :stored(nodes, _, _) => nodes
+    :sifted(nodes, _) => nodes
+  }
+}
+
+// Returns none if the steps all weigh 1.
+fn Steps.weights(self) -> [F64]? {
+  match self {
+    :stored(_, table, node) => table.weights.get(node)
+    :sifted(_, weights) => weights
+  }
+}
+
+fn step_weight(weights: [F64]?, at: Int) -> F64 {
+  if weights is some(each_step) { each_step[at] } else { 1.0 }
 }
 
 // Gives each step the number of its edges as a weight.
@@ -58,7 +68,7 @@ fn StepTable.new(
   table.neighbors.reserve(node_count)
   for node, list in lists {
     invariant table.neighbors.size == node
-    invariant table.weights.size <= node
+    invariant every done, _ in table.weights { done < node }
     invariant every done, others in table.neighbors {
       is_rising(others) and every other: Int { others.has(other) == lists[done].has(other) }
     }
@@ -67,15 +77,11 @@ fn StepTable.new(
 
     reached = list.sorted()
     others = without_repeats(reached)
-    if others.size < reached.size {
-      table.weights.grow_to(node, none)
-      table.weights.push(repeat_counts(others, reached))
-    }
-
+    if others.size < reached.size { table.weights[node] = repeat_counts(others, reached) }
     proof no_repeats_were_dropped(others, reached)
 
     prove every at, other in others {
-      stored_weight(table.weights_at(node), at) is some(total)
+      stored_weight(table.weights.get(node), at) is some(total)
         and is_step_total(total, direction, edges, none, side.step(node, other))
     }
 
@@ -165,10 +171,9 @@ fn StepTable.weigh(
 
   @weights.clear()
   for node, others in @neighbors {
-    invariant @weights.size == node
     invariant every done in 0..node {
       every at, other in @neighbors[done] {
-        stored_weight(@weights_at(done), at) is some(total)
+        stored_weight(@weights.get(done), at) is some(total)
           and is_step_total(total, direction, edges, some(weights), side.step(done, other))
       }
     }
@@ -178,7 +183,7 @@ fn StepTable.weigh(
       is_step_total(totals[at], direction, edges, some(weights), side.step(node, other))
     }
 
-    @weights.push(totals)
+    @weights[node] = totals
   }
 }
 
@@ -224,7 +229,7 @@ spec fn StepTable.has_true_weights(
   opaque
   every node, others in @neighbors {
     every at, other in others {
-      stored_weight(@weights_at(node), at) is some(total)
+      stored_weight(@weights.get(node), at) is some(total)
         and is_step_total(total, direction, edges, weights, side.step(node, other))
     }
   }

@@ -42,18 +42,27 @@ spec fn Graph.is_weight_beside(self, total: F64, broker: Int, side: Side, other:
   }
 }
 
-// `Steps.weight` gives the true weight of each of these steps beside a broker.
-spec fn Graph.are_weighed(self, steps: Steps, broker: Int, side: Side) -> Bool {
-  every at, other in steps.nodes {
-    stored_weight(steps.weights, at) is some(total)
-      and @is_weight_beside(total, broker, side, other)
+// `step_weight` gives the true weight of the step between a broker and each of these nodes.
+spec fn Graph.are_weighed(self, nodes: [Int], weights: [F64]?, broker: Int, side: Side) -> Bool {
+  every at, other in nodes {
+    stored_weight(weights, at) is some(total) and @is_weight_beside(total, broker, side, other)
   }
 }
 
 proof fn stored_steps_are_weighed(graph: Graph, broker: Int) {
   require 0 <= broker < graph.node_count
-  claim graph.are_weighed(graph.inward.steps(broker), broker, :inward)
-  claim graph.are_weighed(graph.outward.steps(broker), broker, :outward)
+  claim graph.are_weighed(
+    graph.inward.neighbors[broker],
+    graph.inward.weights.get(broker),
+    broker,
+    :inward,
+  )
+  claim graph.are_weighed(
+    graph.outward.neighbors[broker],
+    graph.outward.weights.get(broker),
+    broker,
+    :outward,
+  )
 }
 
 // Names the two weights that `has_strength` says there are.
