@@ -181,12 +181,14 @@ pub fn Categorized.test_brokers<E>(
 
   var counter = PathCounter.new(self), network = copy self
   var outcomes = brokers.map(broker => {
+    // Each count leaves the counter ready for the next broker.
     invariant counter.is_clear_for(self)
 
     tests_by_role(counter.count_through(self, broker, cutoff))
   })
 
   for round in 0..rounds {
+    // A shuffle keeps the graph and the categories, so one counter serves every round.
     invariant network.is_arrangement_of(self)
     invariant counter.is_clear_for(self) and outcomes.size == brokers.size
     invariant every i, tests in outcomes { @are_tests_of_credit(tests, brokers[i], round, cutoff) }
@@ -194,6 +196,8 @@ pub fn Categorized.test_brokers<E>(
     network.shuffle(below)
     for at, broker in brokers {
       invariant counter.is_clear_for(self) and outcomes.size == brokers.size
+
+      // The brokers that are done have one more round than the rest.
       invariant every i in 0..at {
         @are_tests_of_credit(outcomes[i], brokers[i], round + 1, cutoff)
       }

@@ -38,8 +38,6 @@ inline fn Graph.kept_steps(self, broker: Int, side: Side, cutoff: Cutoff) -> Ste
   claim @are_kept(result.nodes(), broker, side, cutoff)
   claim @are_weighed(result.nodes(), result.weights(), broker, side)
 
-  proof stored_steps_are_weighed(self, broker)
-
   // With no cutoff, sifting would keep every step. But it copies them, and counting around a hub
   // would take twice as long.
   if cutoff.keeps_all() { @steps(broker, side) } else { @sift_steps(broker, side, cutoff) }

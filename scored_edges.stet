@@ -28,9 +28,7 @@ fn Graph.labeled_ends<T: Plain>(self, labels: [T?]) -> List<(T, T)> {
   claim are_ends_of(result, scored_arcs(@direction, @edges, labels), labels)
 
   var ends = List<(T, T)>()
-  for at, (source, target) in @edges {
-    invariant are_ends_of(ends, scored_arcs(@direction, @edges[..at], labels), labels)
-
+  for (source, target) in @edges {
     from = labels[source] else continue
     to = labels[target] else continue
     ends.push((from, to))

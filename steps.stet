@@ -73,17 +73,13 @@ fn StepTable.new(
       is_rising(others) and every other: Int { others.has(other) == lists[done].has(other) }
     }
 
+    // A node that repeats no edge is right without any stored weights.
     invariant table.has_true_weights(side, direction, edges, none)
 
     reached = list.sorted()
     others = without_repeats(reached)
     if others.size < reached.size { table.weights[node] = repeat_counts(others, reached) }
     proof no_repeats_were_dropped(others, reached)
-
-    prove every at, other in others {
-      stored_weight(table.weights.get(node), at) is some(total)
-        and is_step_total(total, direction, edges, none, side.step(node, other))
-    }
 
     table.neighbors.push(others)
   }

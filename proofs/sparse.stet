@@ -26,7 +26,6 @@ proof fn an_unlabeled_broker_has_one_role(
 
   if sources.last() is some(source) {
     an_unlabeled_broker_has_one_role(kinds, sources[..sources.size - 1], broker, targets)
-    roles_follow_from_tallies(kinds, source, broker, targets)
   }
 }
 
