@@ -1,4 +1,4 @@
-// The README's example of weights.
+// The README's example of weights and cutoffs.
 import wholinks { Categorized, Cutoff, Graph }
 
 fn main() {
